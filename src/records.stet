@@ -54,9 +54,12 @@ pub fn in_run_order(take arrivals: List<Record>) -> List<Record> {
     invariant every i in 1..distinct.size {
       comes_before(distinct[i - 1], distinct[i]) and not distinct[i].is_copy_of(distinct[i - 1])
     }
+
     invariant every record in distinct { sorted[..at].has(record) }
     invariant every earlier in sorted[..at] {
-      any record in distinct { record.is_copy_of(earlier) and record.payload >= earlier.payload }
+      any record in distinct {
+        record.is_copy_of(earlier) and record.payload >= earlier.payload
+      }
     }
 
     if distinct.last() is some(last) and arrival.is_copy_of(last) { continue }
