@@ -1,0 +1,149 @@
+// A run is a sealed set of records, with a section for each category, in priority order. It's two
+// files that never change. The summary has an entry of about ten bytes for each record, and the
+// other file has the IDs and payloads in the same order.
+import crc
+import io
+import leb128
+import ./blocks { Extent }
+import ./records { Priority, Record }
+
+// What a summary says of one record.
+pub data Entry { priority: Priority, id_size: Size, payload_size: Size }
+
+// The size of an entry whose ID and payload are short. It's only used to weigh surplus.
+const usual_entry_bytes = 10
+
+pub data Amount { records: Size = 0, bytes: Size = 0 }
+
+pub fn Amount.add(edit self, entry: Entry) {
+  @records += 1
+  @bytes += usual_entry_bytes + entry.id_size + entry.payload_size
+}
+
+// `live` is the head of the section. The tail after it has been dropped, and is never read again.
+pub data Section { summary: Extent, bodies: Extent, live: Amount }
+
+// `written` includes the tails that have been dropped since.
+pub data Run { number: Size, written: Amount = Amount {}, sections: Map<Text, Section> = Map() }
+
+pub fn summary_name(number: Size) -> Text { "run-{number}.summary" }
+pub fn bodies_name(number: Size) -> Text { "run-{number}.bodies" }
+
+fn salt(seed: u64, file_name: Str) -> u32 { crc.crc32c(0, "{seed} {file_name}") }
+
+pub type Writer {
+  summary: blocks.Writer,
+  bodies: blocks.Writer,
+  run: Run,
+  section: Amount = Amount {},
+  last_priority: Priority = 0,
+  encoded_entry: List<u8> = [],  // kept to save an allocation for each record
+}
+
+pub fn Writer.create(folder: Path, seed: u64, number: Size) -> Writer {
+  summary = summary_name(number)
+  bodies = bodies_name(number)
+  Writer {
+    summary: blocks.Writer.create("{folder}/{summary}", salt(seed, summary)),
+    bodies: blocks.Writer.create("{folder}/{bodies}", salt(seed, bodies)),
+    run: Run { number },
+  }
+}
+
+pub fn Writer.add(edit self, record: Record) {
+  require record.priority >= @last_priority
+
+  entry = Entry {
+    priority: record.priority,
+    id_size: record.id.size,
+    payload_size: record.payload.size,
+  }
+
+  @encoded_entry.clear()
+  @encoded_entry.put_le64(entry.priority)
+  leb128.put(edit @encoded_entry, u64(entry.id_size))
+  leb128.put(edit @encoded_entry, u64(entry.payload_size))
+  @summary.add(@encoded_entry)
+  @bodies.add(record.id)
+  @bodies.add(record.payload)
+
+  @section.add(entry)
+  @run.written.add(entry)
+  @last_priority = record.priority
+}
+
+// Makes the records since the last call into this category's section.
+pub fn Writer.end_section(edit self, category: Str) {
+  require not @run.sections.has(category)
+
+  if @section.records == 0 { return }
+  @run.sections[category] = Section {
+    summary: @summary.end_extent(),
+    bodies: @bodies.end_extent(),
+    live: replace(edit @section, Amount {}),
+  }
+
+  @last_priority = 0
+}
+
+// The caller has to sync the folder before it relies on the run.
+pub fn Writer.finish(take self) -> Run {
+  require @section.records == 0
+
+  @summary.sync()
+  @bodies.sync()
+  @run
+}
+
+// A run's open files. They can still be read after another command has removed them.
+pub type Files { summary: io.File, summary_salt: u32, bodies: io.File, bodies_salt: u32 }
+
+pub fn Files.open(folder: Path, seed: u64, number: Size) -> Files {
+  summary = summary_name(number)
+  bodies = bodies_name(number)
+  Files {
+    summary: io.open("{folder}/{summary}"),
+    summary_salt: salt(seed, summary),
+    bodies: io.open("{folder}/{bodies}"),
+    bodies_salt: salt(seed, bodies),
+  }
+}
+
+// Reads the entries of a section's live records, without touching their bodies.
+pub type EntryReader { summary: blocks.Reader, left: Size }
+
+pub fn Files.entries(self, section: Section) -> EntryReader {
+  from self
+
+  EntryReader {
+    summary: blocks.Reader(@summary, @summary_salt, section.summary),
+    left: section.live.records,
+  }
+}
+
+pub fn EntryReader.next(edit self) -> Entry? {
+  if @left == 0 { return none }
+  @left -= 1
+  Entry { priority: @summary.le64(), id_size: @summary.size(), payload_size: @summary.size() }
+}
+
+// Reads a section's live records.
+pub type RecordReader { entries: EntryReader, bodies: blocks.Reader }
+
+pub fn Files.records(self, section: Section) -> RecordReader {
+  from self
+
+  RecordReader {
+    entries: @entries(section),
+    bodies: blocks.Reader(@bodies, @bodies_salt, section.bodies),
+  }
+}
+
+pub fn RecordReader.next(edit self) -> Record? {
+  entry = try @entries.next()
+  Record {
+    priority: entry.priority,
+    id: @bodies.bytes(entry.id_size),
+    payload: @bodies.bytes(entry.payload_size),
+  }
+}

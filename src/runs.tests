@@ -1,0 +1,62 @@
+import io
+import system { FakeDisk }
+import ./blocks
+import ./records { Record }
+
+with Fs, Disk, FileInfo, FileControl = FakeDisk.new()
+
+const seed = 42
+
+fn write_run(number: Size, sections: [(Text, List<Record>)]) -> Run {
+  var writer = Writer.create(".", seed, number)
+  for (category, section) in sections {
+    for record in section { writer.add(record) }
+    writer.end_section(category)
+  }
+
+  writer.finish()
+}
+
+fn read_section(number: Size, section: Section) -> List<Record> {
+  files = Files.open(".", seed, number)
+  var reader = files.records(section), found = List<Record>()
+  while reader.next() is some(record) { found.push(record) }
+  found
+}
+
+test "each category reads back as it was written" (walk: List<Record>, sit: List<Record>) {
+  sections: List<(Text, List<Record>)> = [
+    ("walk", records.in_run_order(walk)),
+    ("sit", records.in_run_order(sit)),
+  ]
+
+  run = write_run(1, sections)
+  for (category, written) in sections {
+    if run.sections.get(category) is some(section) {
+      expect read_section(1, section) == written
+    } else {
+      expect written.is_empty()
+    }
+  }
+}
+
+fn three_records() -> List<Record> {
+  List.filled_by(3, i => Record { priority: u64(i), id: [u8(i)], payload: [1, 2] })
+}
+
+test "a dropped tail isn't read" {
+  run = write_run(1, [("walk", three_records())])
+  var section = copy run.sections.get("walk") else panic("it was written")
+  expect section.live == Amount { records: 3, bytes: 39 } and run.written == section.live
+
+  section.live.records = 2
+  expect read_section(1, section) == three_records()[..2]
+}
+
+test "another run's file isn't taken for this one's" {
+  run = write_run(1, [("walk", three_records())])
+  _ = write_run(2, [("walk", three_records())])
+  io.rename("run-2.bodies", "run-1.bodies")
+  section = run.sections.get("walk") else panic("it was written")
+  expect read_section(1, section) fails blocks.Damaged { .. }
+}
