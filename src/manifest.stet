@@ -1,0 +1,32 @@
+// The manifest is all that a store knows apart from its records. Saving it is the only step that
+// changes what a store holds, so the counts and the runs always agree.
+import bytes { Bytes }
+import crc
+import ./runs { Run }
+
+pub type SampleSize = Int where it >= 1, "must be at least 1"
+
+pub data Manifest {
+  seed: u64,
+  keep: SampleSize,  // the largest sample of a category that can always be exported
+  runs: List<Run> = [],
+  next_run: Size = 1,
+}
+
+Manifest is Bytes { is_saved = true }
+
+const signature = "sampler store 1\n"
+
+// The file is the signature, the manifest and then a checksum of the manifest.
+pub fn Manifest.encode(self) -> List<u8> {
+  body = bytes.encode(self)
+  concat([signature, body, crc.crc32c(0, body).le_bytes()])
+}
+
+pub fn Manifest.decode(file: [u8]) -> Manifest? {
+  rest = try file.strip_prefix(signature)
+  checksum = try rest.le32(rest.size - 4)
+  body = rest[..rest.size - 4]
+  if crc.crc32c(0, body) != checksum { return none }
+  bytes.try_decode<Manifest>(body)
+}
