@@ -41,3 +41,46 @@ test "a wrong command line, a missing store and a damaged manifest" with scenari
     expect run_command("stats s") == failure(4, "s/manifest is damaged")
   })
 }
+
+test "add counts each category, and a repeat is stored once in its run" with scenarios {
+  with_tool(() => {
+    _ = output_of("init s --keep 3")
+    write_file("in", "walk\t1\tx\nsit\t1\ty\nwalk\t1\tx\n")
+    expect run_command("add s in") == CommandResult {}
+    expect run_command("add s", input: "walk\t2\tno line feed") == CommandResult {}
+    expect output_of("stats s")
+      == "keep\t3\nseed\t0\nseen\t4\nrejected\t0\nruns\t2\n\n"
+        + "category\tseen\tstored\nsit\t1\t1\nwalk\t3\t2\n"
+  })
+}
+
+test "a batch is sealed when it reaches --memory" with scenarios {
+  with_tool(() => {
+    _ = output_of("init s --keep 9")
+    _ = output_of(
+      "add s --memory 1K",
+      List.filled_by(6, id => "a\t{id}\t{"x".repeat(400)}\n").join(""),
+    )
+    expect output_of("stats s").contains("runs\t3\n")
+    expect run_command("add s --memory lots").exit_code == 2
+  })
+}
+
+test "a bad line is reported and counted, and the others are added" with scenarios {
+  with_tool(() => {
+    _ = output_of("init s --keep 3")
+    expect run_command("add s", input: "a\t1\tx\na\t\tx\na\t2\tx\n")
+      == failure(1, "line 2: the ID is empty")
+    expect output_of("stats s").contains("seen\t2\nrejected\t1\n")
+  })
+}
+
+test "add removes the runs that a crash left, and no other file" with scenarios {
+  with_tool(() => {
+    _ = output_of("init s --keep 3")
+    for name in ["run-1.bodies", "run-9.summary", "run-9.txt"] { write_file("s/{name}", "left") }
+    _ = output_of("add s", "a\t1\tx\n")
+    expect read_file("s/run-1.bodies") != "left" and read_file("s/run-9.summary") is none
+    expect read_file("s/run-9.txt") == "left"
+  })
+}

@@ -2,6 +2,7 @@
 // changes what a store holds, so the counts and the runs always agree.
 import bytes { Bytes }
 import crc
+import ./categories { Category }
 import ./runs { Run }
 
 pub type SampleSize = Int where it >= 1, "must be at least 1"
@@ -9,11 +10,24 @@ pub type SampleSize = Int where it >= 1, "must be at least 1"
 pub data Manifest {
   seed: u64,
   keep: SampleSize,  // the largest sample of a category that can always be exported
+  categories: Map<Text, Category> = Map(),
+  rejected: Size = 0,  // lines that weren't records
   runs: List<Run> = [],
   next_run: Size = 1,
 }
 
 Manifest is Bytes { is_saved = true }
+
+pub fn Manifest.category_names(self) -> List<Text> { @categories.keys().sorted() }
+
+pub fn Manifest.category(self, name: Str) -> Category {
+  @categories.get(name) else panic("the caller names a category that has been seen")
+}
+
+// A record that's in several runs is counted in each.
+pub fn Manifest.live_records(self, category: Str) -> Int {
+  @runs.sum(run => run.sections.get(category)?.live.records else 0)
+}
 
 const signature = "sampler store 1\n"
 

@@ -29,6 +29,13 @@ pub data Run { number: Size, written: Amount = Amount {}, sections: Map<Text, Se
 pub fn summary_name(number: Size) -> Text { "run-{number}.summary" }
 pub fn bodies_name(number: Size) -> Text { "run-{number}.bodies" }
 
+// Returns none unless this is the name of one of a run's files.
+pub fn number_in(file_name: Str) -> Size? {
+  (digits, _) = (try file_name.strip_prefix("run-")).cut('.')
+  number = try Size.of(try digits.to_int())
+  if file_name == summary_name(number) or file_name == bodies_name(number) { number } else { none }
+}
+
 fn salt(seed: u64, file_name: Str) -> u32 { crc.crc32c(0, "{seed} {file_name}") }
 
 pub type Writer {
@@ -89,6 +96,9 @@ pub fn Writer.end_section(edit self, category: Str) {
 // The caller has to sync the folder before it relies on the run.
 pub fn Writer.finish(take self) -> Run {
   require @section.records == 0
+  claim if succeeds {
+    blocks.Writer.sync.calls.size == 2 and blocks.Writer.sync never failed
+  }
 
   @summary.sync()
   @bodies.sync()

@@ -60,3 +60,11 @@ test "another run's file isn't taken for this one's" {
   section = run.sections.get("walk") else panic("it was written")
   expect read_section(1, section) fails blocks.Damaged { .. }
 }
+
+test number_in {
+  "run-12.summary"    => 12
+  "run-12.bodies"     => 12
+  "run-012.bodies"    => none
+  "run-12.bodies.bak" => none
+  "manifest"          => none
+}

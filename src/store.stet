@@ -1,8 +1,11 @@
-// A store is a folder with a manifest and the runs that it lists.
+// A store is a folder with a manifest and the runs that it lists. A change writes new runs, then
+// replaces the manifest, and only then removes the runs that the new manifest doesn't list.
+import file_changes
 import file_trees
 import io
 import ./blocks { Damaged }
 import ./manifest { Manifest }
+import ./runs
 
 pub table Problem | message: Str {
   not_a_store     | "there's no store here"
@@ -20,6 +23,47 @@ pub fn create(folder: Path, manifest: Manifest) {
   }
 
   save_manifest(folder, manifest)
+}
+
+// A store that's open for writing. No change to `manifest` is on disk until `commit`.
+pub type Store { pub manifest: Manifest, folder: Path, lock: io.Lock }
+
+pub fn Store.open(folder: Path) -> Store {
+  held = lock(folder)
+  opened = Store { manifest: load_manifest(folder), folder, lock: held }
+
+  // This clears away what a crash left. The manifest is saved again first, since the last writer
+  // may have stopped before it was durable.
+  opened.commit()
+  _ = file_changes.remove_temps(folder)
+  opened
+}
+
+pub fn Store.start_run(edit self) -> runs.Writer {
+  number = @manifest.next_run
+  @manifest.next_run += 1
+  runs.Writer.create(@folder, @manifest.seed, number)
+}
+
+pub fn Store.add_run(edit self, take writer: runs.Writer) {
+  // A run is only listed once its files and their names are durable.
+  claim if succeeds { runs.Writer.finish returned _ and io.sync returned _ }
+  claim if fails { identical(@manifest, old @manifest) }
+
+  run = writer.finish()
+  io.sync(@folder)
+  @manifest.runs.push(run)
+}
+
+pub fn Store.commit(self) {
+  claim before io.remove(_, _) { io.save returned _ }
+
+  save_manifest(@folder, @manifest)
+  for name in io.list_names(@folder) {
+    number = runs.number_in(name) else continue
+    if @manifest.runs.any(run => run.number == number) { continue }
+    io.remove("{@folder}/{name}", durable: false)
+  }
 }
 
 // An `add` may never end, so a second writer is turned away instead of being left to wait.

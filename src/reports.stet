@@ -1,0 +1,15 @@
+// The tables that the commands print, with tabs between their columns.
+import ./manifest { Manifest }
+
+pub fn stats(manifest: Manifest) -> Text {
+  var text = "keep\t{manifest.keep}\nseed\t{manifest.seed}\n"
+  text.add("seen\t{manifest.categories.values().sum(category => category.seen)}\n")
+  text.add("rejected\t{manifest.rejected}\nruns\t{manifest.runs.size}\n")
+
+  text.add("\ncategory\tseen\tstored\n")
+  for name in manifest.category_names() {
+    text.add("{name}\t{manifest.category(name).seen}\t{manifest.live_records(name)}\n")
+  }
+
+  text
+}
