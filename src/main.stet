@@ -8,13 +8,15 @@ import ./engine { Engine }
 import ./feed
 import ./manifest { Manifest, SampleSize }
 import ./reports
-import ./store { Store }
+import ./samples
+import ./store { Snapshot, Store }
 
 // Keeps a repeatable random sample of a stream of records on disk.
 type Command =
-  | init(store: cli.File, Init)                       // make an empty store
+  | init(store: cli.File, Init)  // make an empty store
   | add(store: cli.File, file: cli.FileOrDash?, Add)  // read lines of CATEGORY, ID and PAYLOAD
-  | stats(store: cli.File)                            // print the settings and the counts
+  | export(store: cli.File, Export)  // write the lowest-priority records of each category
+  | stats(store: cli.File)  // print the settings and the counts
 
 data Init {
   keep: SampleSize,  // how many records to keep of each category
@@ -23,6 +25,13 @@ data Init {
 
 data Add {
   memory: ByteCount?,  // for records that wait to be saved (default: 64M)
+}
+
+data Export {
+  size: SampleSize,      // how many records of each category
+  category: List<Text>,  // export only this category; may be repeated
+  out: cli.File?,        // where the sample goes (default: standard output)
+  counts: cli.File?,     // where the counts go (default: standard error)
 }
 
 data ByteCount { bytes: Int }
@@ -45,10 +54,23 @@ Command is cli.Cli
 Init is cli.Cli { keep as "--keep N", seed as "--seed N" }
 Add is cli.Cli { memory as "--memory SIZE" }
 
+Export is cli.Cli {
+  size as "-n --size N"
+  category as "-c --category NAME"
+  out as "-o --out FILE"
+  counts as "--counts FILE"
+}
+
+table Misuse      | message: Str {
+  output_in_store | "an output can't be inside the store"
+  same_outputs    | "--out and --counts are the same file"
+}
+
 table Exit  | code: u8 {
   done      | 0
   bad_lines | 1
   failed    | 2
+  refused   | 3
   damaged   | 4
 }
 
@@ -59,11 +81,38 @@ fn add(folder: Path, file: Path?, options: Add) -> Exit {
   if rejected > 0 { :bad_lines } else { :done }
 }
 
+fn export(folder: Path, options: Export) {
+  out = options.out?.path()
+  counts = options.counts?.path()
+  check_outputs(folder, out, counts)
+
+  snapshot = Snapshot.open(folder)
+  sample = samples.approve(snapshot, options.category, options.size)
+  var sizes = Map<Text, Size>()
+  io.save_or_print(out, add_bytes => sizes = sample.write(add_bytes))
+
+  table_text = reports.counts(snapshot.manifest, sizes)
+  if counts is none { return io.print_error(table_text.trim_end()) }
+  io.save_or_print(counts, add_bytes => add_bytes(table_text))
+}
+
+fn check_outputs(folder: Path, out: Path?, counts: Path?) {
+  for output in [out, counts] {
+    if output is some(path) and io.is_within(path, folder) { fail Misuse.output_in_store }
+  }
+
+  // Unlike `is_same_file`, this also compares files that don't exist yet.
+  if out is some(first) and counts is some(second) and io.is_within(first, second) {
+    fail Misuse.same_outputs
+  }
+}
+
 fn run(command: Command) -> Exit {
   match command {
     :init(folder, options) =>
       store.create(folder.path(), Manifest { seed: options.seed, keep: options.keep })
     :add(folder, file, options) => return add(folder.path(), file?.path(), options)
+    :export(folder, options) => export(folder.path(), options)
     :stats(folder) => io.write_stdout(reports.stats(store.load_manifest(folder.path())))
   }
 
@@ -79,6 +128,13 @@ fn main() -> u8 {
   run(command).code catch e {
     match e {
       store.Problem(problem) => report(:failed, problem.message)
+      Misuse(misuse) => report(:failed, misuse.message)
+      samples.UnknownCategory(unknown) =>
+        report(:failed, "the store hasn't seen the category {unknown.name}")
+      samples.NeedsDiscarded(refusal) => report(
+        :refused,
+        "refused: {refusal.category} has discarded all but its lowest {refusal.keep}",
+      )
       io.Error(error) => report(:failed, error.unquoted())
       Damaged(damaged) => report(:damaged, "{damaged.file} is damaged")
     }

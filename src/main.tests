@@ -84,3 +84,61 @@ test "add removes the runs that a crash left, and no other file" with scenarios 
     expect read_file("s/run-9.txt") == "left"
   })
 }
+
+// With seed 0, the IDs 1 to 6 have their priorities in this order.
+const by_priority: List<Text> = ["6", "3", "1", "4", "2", "5"]
+
+fn lines_of(category: Str, ids: [Text]) -> Text {
+  ids.map(id => "{category}\t{id}\tdata {id}\n").join("")
+}
+
+// Makes the store s, in which "walk" has had more records than are kept and "sit" hasn't.
+fn fill_store() {
+  _ = output_of("init s --keep 3")
+  _ = output_of("add s", lines_of("walk", ["1", "2", "3", "4"]) + lines_of("sit", ["1"]))
+  _ = output_of("add s", lines_of("walk", ["3", "4", "5", "6"]))
+}
+
+test "export prints each category's lowest priorities, and the counts" with scenarios {
+  with_tool(() => {
+    fill_store()
+    for size in 1..=3 {
+      expect run_command("export s --size {size}") == CommandResult {
+        stdout: lines_of("sit", ["1"]) + lines_of("walk", by_priority[..size]),
+        stderr: "category\tseen\tsampled\nsit\t1\t1\nwalk\t8\t{size}\n",
+      }
+    }
+  })
+}
+
+test "export writes files, and can be limited to some categories" with scenarios {
+  with_tool(() => {
+    fill_store()
+    expect run_command("export s -n 2 -c walk -o out --counts counts") == CommandResult {}
+    expect read_file("out") == lines_of("walk", by_priority[..2])
+    expect read_file("counts") == "category\tseen\tsampled\nsit\t1\t0\nwalk\t8\t2\n"
+    expect run_command("export s -n 2 -c run")
+      == failure(2, "the store hasn't seen the category run")
+  })
+}
+
+test "a request that needs discarded records is refused before any output" with scenarios {
+  with_tool(() => {
+    fill_store()
+    refusal = failure(3, "refused: walk has discarded all but its lowest 3")
+    expect run_command("export s -n 4") == refusal
+    expect run_command("export s -n 4 -o out") == refusal and read_file("out") is none
+    expect output_of("export s -n 4 -c sit") == lines_of("sit", ["1"])
+  })
+}
+
+test "an output can't overwrite the store or the other output" with scenarios {
+  with_tool(() => {
+    fill_store()
+    in_store = failure(2, "an output can't be inside the store")
+    expect run_command("export s -n 1 -o s/manifest") == in_store
+    expect run_command("export s -n 1 --counts ./s/manifest") == in_store
+    expect run_command("export s -n 1 -o out --counts ./out")
+      == failure(2, "--out and --counts are the same file")
+  })
+}

@@ -26,7 +26,7 @@ pub fn Manifest.category(self, name: Str) -> Category {
 
 // A record that's in several runs is counted in each.
 pub fn Manifest.live_records(self, category: Str) -> Int {
-  @runs.sum(run => run.sections.get(category)?.live.records else 0)
+  @runs.sum(run => run.section(category).live.records)
 }
 
 const signature = "sampler store 1\n"

@@ -13,3 +13,13 @@ pub fn stats(manifest: Manifest) -> Text {
 
   text
 }
+
+// The counts that go with a sample. They cover every category, even one that wasn't asked for.
+pub fn counts(manifest: Manifest, sample_sizes: Map<Text, Size>) -> Text {
+  var text = "category\tseen\tsampled\n"
+  for name in manifest.category_names() {
+    text.add("{name}\t{manifest.category(name).seen}\t{sample_sizes.get(name) else 0}\n")
+  }
+
+  text
+}

@@ -105,13 +105,20 @@ pub fn Writer.finish(take self) -> Run {
   @run
 }
 
-// A run's open files. They can still be read after another command has removed them.
-pub type Files { summary: io.File, summary_salt: u32, bodies: io.File, bodies_salt: u32 }
+// A run with its files open. They can still be read after another command has removed them.
+pub type OpenRun {
+  pub readonly run: Run,
+  summary: io.File,
+  summary_salt: u32,
+  bodies: io.File,
+  bodies_salt: u32,
+}
 
-pub fn Files.open(folder: Path, seed: u64, number: Size) -> Files {
-  summary = summary_name(number)
-  bodies = bodies_name(number)
-  Files {
+pub fn OpenRun.open(folder: Path, seed: u64, run: Run) -> OpenRun {
+  summary = summary_name(run.number)
+  bodies = bodies_name(run.number)
+  OpenRun {
+    run,
     summary: io.open("{folder}/{summary}"),
     summary_salt: salt(seed, summary),
     bodies: io.open("{folder}/{bodies}"),
@@ -119,12 +126,19 @@ pub fn Files.open(folder: Path, seed: u64, number: Size) -> Files {
   }
 }
 
+// A category that the run doesn't have reads as an empty section.
+pub fn Run.section(self, category: Str) -> Section {
+  nothing = Extent { offset: 0, size: 0 }
+  @sections.get(category) else Section { summary: nothing, bodies: nothing, live: Amount {} }
+}
+
 // Reads the entries of a section's live records, without touching their bodies.
 pub type EntryReader { summary: blocks.Reader, left: Size }
 
-pub fn Files.entries(self, section: Section) -> EntryReader {
+pub fn OpenRun.entries(self, category: Str) -> EntryReader {
   from self
 
+  section = @run.section(category)
   EntryReader {
     summary: blocks.Reader(@summary, @summary_salt, section.summary),
     left: section.live.records,
@@ -140,12 +154,12 @@ pub fn EntryReader.next(edit self) -> Entry? {
 // Reads a section's live records.
 pub type RecordReader { entries: EntryReader, bodies: blocks.Reader }
 
-pub fn Files.records(self, section: Section) -> RecordReader {
+pub fn OpenRun.records(self, category: Str) -> RecordReader {
   from self
 
   RecordReader {
-    entries: @entries(section),
-    bodies: blocks.Reader(@bodies, @bodies_salt, section.bodies),
+    entries: @entries(category),
+    bodies: blocks.Reader(@bodies, @bodies_salt, @run.section(category).bodies),
   }
 }
 

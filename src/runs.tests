@@ -17,9 +17,9 @@ fn write_run(number: Size, sections: [(Text, List<Record>)]) -> Run {
   writer.finish()
 }
 
-fn read_section(number: Size, section: Section) -> List<Record> {
-  files = Files.open(".", seed, number)
-  var reader = files.records(section), found = List<Record>()
+fn read_section(run: Run, category: Str) -> List<Record> {
+  open_run = OpenRun.open(".", seed, run)
+  var reader = open_run.records(category), found = List<Record>()
   while reader.next() is some(record) { found.push(record) }
   found
 }
@@ -31,13 +31,7 @@ test "each category reads back as it was written" (walk: List<Record>, sit: List
   ]
 
   run = write_run(1, sections)
-  for (category, written) in sections {
-    if run.sections.get(category) is some(section) {
-      expect read_section(1, section) == written
-    } else {
-      expect written.is_empty()
-    }
-  }
+  for (category, written) in sections { expect read_section(run, category) == written }
 }
 
 fn three_records() -> List<Record> {
@@ -45,20 +39,19 @@ fn three_records() -> List<Record> {
 }
 
 test "a dropped tail isn't read" {
-  run = write_run(1, [("walk", three_records())])
-  var section = copy run.sections.get("walk") else panic("it was written")
+  var run = write_run(1, [("walk", three_records())])
+  edit section = run.sections.get("walk") else panic("it was written")
   expect section.live == Amount { records: 3, bytes: 39 } and run.written == section.live
 
   section.live.records = 2
-  expect read_section(1, section) == three_records()[..2]
+  expect read_section(run, "walk") == three_records()[..2]
 }
 
 test "another run's file isn't taken for this one's" {
   run = write_run(1, [("walk", three_records())])
   _ = write_run(2, [("walk", three_records())])
   io.rename("run-2.bodies", "run-1.bodies")
-  section = run.sections.get("walk") else panic("it was written")
-  expect read_section(1, section) fails blocks.Damaged { .. }
+  expect read_section(run, "walk") fails blocks.Damaged { .. }
 }
 
 test number_in {

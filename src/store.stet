@@ -5,7 +5,7 @@ import file_trees
 import io
 import ./blocks { Damaged }
 import ./manifest { Manifest }
-import ./runs
+import ./runs { OpenRun }
 
 pub table Problem | message: Str {
   not_a_store     | "there's no store here"
@@ -23,6 +23,28 @@ pub fn create(folder: Path, manifest: Manifest) {
   }
 
   save_manifest(folder, manifest)
+}
+
+// The store as one commit left it. It takes no lock, so it can be read while an `add` goes on.
+pub type Snapshot { pub readonly manifest: Manifest, pub readonly runs: List<OpenRun> }
+
+pub fn Snapshot.open(folder: Path) -> Snapshot {
+  var manifest = load_manifest(folder)
+  loop {
+    open_runs = manifest.runs.map(
+      run => OpenRun.open(folder, manifest.seed, run)
+    ) catch io.Error(error) {
+      if error.reason is not :missing { fail error }
+
+      // A writer may have replaced that run since the manifest was read.
+      latest = load_manifest(folder)
+      if latest == manifest { fail Damaged { file: error.path } }
+      manifest = latest
+      continue
+    }
+
+    return Snapshot { manifest, runs: open_runs }
+  }
 }
 
 // A store that's open for writing. No change to `manifest` is on disk until `commit`.
