@@ -1,8 +1,10 @@
-// Takes records in. They wait in a batch in memory, which a save seals into a run.
+// Takes records in. Those that are admitted wait in a batch in memory, which a save seals into a
+// run.
 import ./categories { Category }
 import ./lines { Line }
 import ./records { Priority, Record }
 import ./store { Store }
+import ./thresholds
 
 // What a waiting record costs besides its bytes: its place in a list that grows by doubling, the
 // room to sort that list, and the allocator's rounding.
@@ -18,7 +20,7 @@ pub fn Engine.new(take store: Store) -> Engine { Engine { store } }
 
 pub fn Engine.offer(edit self, line: Line, priority: Priority) {
   edit category = @store.manifest.categories.get_or_insert(line.category, Category())
-  category.count_arrival()
+  if not category.arrive(priority) { return }
 
   record = Record { priority, id: copy line.id, payload: copy line.payload }
   @batch.get_or_insert(line.category, []).push(record)
@@ -27,7 +29,11 @@ pub fn Engine.offer(edit self, line: Line, priority: Priority) {
 
 // Makes all that has been offered durable. After a failure, the engine can't be used again.
 pub fn Engine.save(edit self) {
-  if not @batch.is_empty() { @seal() }
+  if not @batch.is_empty() {
+    @seal()
+    @tighten_thresholds()
+  }
+
   @store.commit()
 }
 
@@ -41,4 +47,14 @@ fn Engine.seal(edit self) {
   @store.add_run(writer)
   @batch.clear()
   @batch_bytes = 0
+}
+
+fn Engine.tighten_thresholds(edit self) {
+  open_runs = @store.open_runs(@store.manifest.runs)
+  edit manifest = @store.manifest
+  for name in manifest.categories.keys() {
+    if manifest.category(name).is_due_for_ranking(manifest.live_records(name), manifest.keep) {
+      thresholds.tighten(edit manifest, open_runs, name)
+    }
+  }
 }

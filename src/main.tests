@@ -50,7 +50,7 @@ test "add counts each category, and a repeat is stored once in its run" with sce
     expect run_command("add s", input: "walk\t2\tno line feed") == CommandResult {}
     expect output_of("stats s")
       == "keep\t3\nseed\t0\nseen\t4\nrejected\t0\nruns\t2\n\n"
-        + "category\tseen\tstored\nsit\t1\t1\nwalk\t3\t2\n"
+        + "category\tseen\tstored\tthreshold\nsit\t1\t1\tnone\nwalk\t3\t2\tnone\n"
   })
 }
 
@@ -140,5 +140,31 @@ test "an output can't overwrite the store or the other output" with scenarios {
     expect run_command("export s -n 1 --counts ./s/manifest") == in_store
     expect run_command("export s -n 1 -o out --counts ./out")
       == failure(2, "--out and --counts are the same file")
+  })
+}
+
+test "once there's a threshold, a record above it is counted and not stored" with scenarios {
+  with_tool(() => {
+    _ = output_of("init s --keep 3")
+    _ = output_of("add s", lines_of("walk", by_priority[..5]))
+    expect output_of("stats s").ends_with("walk\t5\t3\t4b08d0a44f1bfb70\n")
+
+    _ = output_of("add s", lines_of("walk", by_priority[3..]))
+    expect output_of("stats s").ends_with("walk\t8\t3\t4b08d0a44f1bfb70\n")
+    expect output_of("stats s").contains("runs\t1\n")
+  })
+}
+
+test "a refusal doesn't wait for the threshold to tighten" with scenarios {
+  with_tool(() => {
+    ids = List.filled_by(17, id => "{id}")
+    _ = output_of("init s --keep 16")
+    _ = output_of("add s", lines_of("walk", ids[..16]))
+    _ = output_of("add s", lines_of("walk", ids[..1]))
+    expect output_of("export s -n 17").lines().size == 16
+
+    _ = output_of("add s", lines_of("walk", ids[16..]))
+    expect output_of("stats s").ends_with("walk\t18\t18\tnone\n")
+    expect run_command("export s -n 17").exit_code == 3
   })
 }

@@ -6,9 +6,11 @@ pub fn stats(manifest: Manifest) -> Text {
   text.add("seen\t{manifest.categories.values().sum(category => category.seen)}\n")
   text.add("rejected\t{manifest.rejected}\nruns\t{manifest.runs.size}\n")
 
-  text.add("\ncategory\tseen\tstored\n")
+  text.add("\ncategory\tseen\tstored\tthreshold\n")
   for name in manifest.category_names() {
-    text.add("{name}\t{manifest.category(name).seen}\t{manifest.live_records(name)}\n")
+    category = manifest.category(name)
+    threshold = if category.threshold is some(priority) { priority.hex(16) } else { "none" }
+    text.add("{name}\t{category.seen}\t{manifest.live_records(name)}\t{threshold}\n")
   }
 
   text

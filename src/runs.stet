@@ -4,7 +4,7 @@
 import crc
 import io
 import leb128
-import ./blocks { Extent }
+import ./blocks { Damaged, Extent }
 import ./records { Priority, Record }
 
 // What a summary says of one record.
@@ -119,17 +119,30 @@ pub fn OpenRun.open(folder: Path, seed: u64, run: Run) -> OpenRun {
   bodies = bodies_name(run.number)
   OpenRun {
     run,
-    summary: io.open("{folder}/{summary}"),
+    summary: open_listed("{folder}/{summary}"),
     summary_salt: salt(seed, summary),
-    bodies: io.open("{folder}/{bodies}"),
+    bodies: open_listed("{folder}/{bodies}"),
     bodies_salt: salt(seed, bodies),
   }
+}
+
+fn open_listed(path: Path) -> io.File {
+  io.open(path) catch io.Error { reason: :missing, .. } { fail Damaged { file: path.display() } }
 }
 
 // A category that the run doesn't have reads as an empty section.
 pub fn Run.section(self, category: Str) -> Section {
   nothing = Extent { offset: 0, size: 0 }
   @sections.get(category) else Section { summary: nothing, bodies: nothing, live: Amount {} }
+}
+
+pub fn Run.drop_tail(edit self, category: Str, live: Amount) {
+  if live.records == 0 {
+    _ = @sections.swap_remove(category)
+  } else {
+    edit section = @sections.get(category) else panic("a run with live records has their section")
+    section.live = live
+  }
 }
 
 // Reads the entries of a section's live records, without touching their bodies.

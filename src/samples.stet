@@ -33,6 +33,9 @@ pub fn approve(snapshot: Snapshot, wanted: [Text], size: SampleSize) -> Sample {
 
 // Whether the category has had more than `keep` different records.
 fn has_overflowed(snapshot: Snapshot, category: Str) -> Bool {
+  if snapshot.manifest.category(category).threshold is not none { return true }
+
+  // Records may have come in since the last ranking.
   var merge = Merge(snapshot.runs, category)
   for _ in 0..=snapshot.manifest.keep {
     if merge.next() is none { return false }

@@ -5,7 +5,7 @@ import file_trees
 import io
 import ./blocks { Damaged }
 import ./manifest { Manifest }
-import ./runs { OpenRun }
+import ./runs { OpenRun, Run }
 
 pub table Problem | message: Str {
   not_a_store     | "there's no store here"
@@ -33,12 +33,10 @@ pub fn Snapshot.open(folder: Path) -> Snapshot {
   loop {
     open_runs = manifest.runs.map(
       run => OpenRun.open(folder, manifest.seed, run)
-    ) catch io.Error(error) {
-      if error.reason is not :missing { fail error }
-
+    ) catch Damaged(missing) {
       // A writer may have replaced that run since the manifest was read.
       latest = load_manifest(folder)
-      if latest == manifest { fail Damaged { file: error.path } }
+      if latest == manifest { fail missing }
       manifest = latest
       continue
     }
@@ -59,6 +57,10 @@ pub fn Store.open(folder: Path) -> Store {
   opened.commit()
   _ = file_changes.remove_temps(folder)
   opened
+}
+
+pub fn Store.open_runs(self, listed: [Run]) -> List<OpenRun> {
+  listed.map(run => OpenRun.open(@folder, @manifest.seed, run))
 }
 
 pub fn Store.start_run(edit self) -> runs.Writer {
