@@ -1,8 +1,11 @@
 // Takes records in. Those that are admitted wait in a batch in memory, which a save seals into a
 // run.
 import ./categories { Category }
+import ./compaction
 import ./lines { Line }
+import ./merge { Merge }
 import ./records { Priority, Record }
+import ./runs { Run }
 import ./store { Store }
 import ./thresholds
 
@@ -27,14 +30,26 @@ pub fn Engine.offer(edit self, line: Line, priority: Priority) {
   @batch_bytes += record_overhead_bytes + line.id.size + line.payload.size
 }
 
-// Makes all that has been offered durable. After a failure, the engine can't be used again.
+// Makes all that has been offered durable, and then rewrites the runs that need it. After a
+// failure, the engine can't be used again.
 pub fn Engine.save(edit self) {
-  if not @batch.is_empty() {
-    @seal()
-    @tighten_thresholds()
-  }
-
+  if not @batch.is_empty() { @seal() }
+  @tighten_thresholds(:those_due)
   @store.commit()
+
+  if compaction.is_mostly_repeats(@store.manifest) { @rewrite(@store.manifest.runs) }
+  loop {
+    chosen = compaction.next_rewrite(@store.manifest.runs)
+    if chosen.is_empty() { break }
+    @rewrite(chosen)
+  }
+}
+
+// Leaves one run, with only the records that a sample can need.
+pub fn Engine.compact(edit self) {
+  if not @batch.is_empty() { @seal() }
+  @tighten_thresholds(:all)
+  if not @store.manifest.runs.is_empty() { @rewrite(@store.manifest.runs) }
 }
 
 fn Engine.seal(edit self) {
@@ -49,12 +64,30 @@ fn Engine.seal(edit self) {
   @batch_bytes = 0
 }
 
-fn Engine.tighten_thresholds(edit self) {
+type Scope = those_due | all
+
+fn Engine.tighten_thresholds(edit self, scope: Scope) {
   open_runs = @store.open_runs(@store.manifest.runs)
   edit manifest = @store.manifest
   for name in manifest.categories.keys() {
-    if manifest.category(name).is_due_for_ranking(manifest.live_records(name), manifest.keep) {
-      thresholds.tighten(edit manifest, open_runs, name)
-    }
+    is_due = manifest.category(name).is_due_for_ranking(manifest.live_records(name), manifest.keep)
+    if is_due or scope is :all { thresholds.tighten(edit manifest, open_runs, name) }
   }
+
+  manifest.runs.retain(run => not run.sections.is_empty())
+}
+
+// Replaces these runs with one that has their live records.
+fn Engine.rewrite(edit self, chosen: [Run]) {
+  open_runs = @store.open_runs(chosen)
+  var writer = @store.start_run()
+  for name, _ in @store.manifest.categories {
+    var merge = Merge(open_runs, name)
+    while merge.next() is some(record) { writer.add(record) }
+    writer.end_section(name)
+  }
+
+  @store.add_run(writer)
+  @store.manifest.runs.retain(run => not chosen.any(replaced => replaced.number == run.number))
+  @store.commit()
 }

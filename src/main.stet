@@ -16,6 +16,7 @@ type Command =
   | init(store: cli.File, Init)  // make an empty store
   | add(store: cli.File, file: cli.FileOrDash?, Add)  // read lines of CATEGORY, ID and PAYLOAD
   | export(store: cli.File, Export)  // write the lowest-priority records of each category
+  | compact(store: cli.File)  // rewrite the store as one run, with no surplus
   | stats(store: cli.File)  // print the settings and the counts
 
 data Init {
@@ -107,12 +108,18 @@ fn check_outputs(folder: Path, out: Path?, counts: Path?) {
   }
 }
 
+fn compact(folder: Path) {
+  var engine = Engine(Store.open(folder))
+  engine.compact()
+}
+
 fn run(command: Command) -> Exit {
   match command {
     :init(folder, options) =>
       store.create(folder.path(), Manifest { seed: options.seed, keep: options.keep })
     :add(folder, file, options) => return add(folder.path(), file?.path(), options)
     :export(folder, options) => export(folder.path(), options)
+    :compact(folder) => compact(folder.path())
     :stats(folder) => io.write_stdout(reports.stats(store.load_manifest(folder.path())))
   }
 

@@ -168,3 +168,18 @@ test "a refusal doesn't wait for the threshold to tighten" with scenarios {
     expect run_command("export s -n 17").exit_code == 3
   })
 }
+
+test "compact leaves one run with no surplus, and the same sample" with scenarios {
+  with_tool(() => {
+    fill_store()
+    _ = output_of("add s", lines_of("sit", ["1"]))
+    sample = run_command("export s -n 3")
+
+    expect run_command("compact s") == CommandResult {}
+    expect run_command("export s -n 3") == sample
+    stats = output_of("stats s")
+    expect stats.contains("runs\t1\n")
+      and stats.contains("sit\t2\t1\t")
+      and stats.contains("walk\t8\t3\t")
+  })
+}

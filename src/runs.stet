@@ -136,6 +136,8 @@ pub fn Run.section(self, category: Str) -> Section {
   @sections.get(category) else Section { summary: nothing, bodies: nothing, live: Amount {} }
 }
 
+pub fn Run.live_bytes(self) -> Int { @sections.values().sum(section => section.live.bytes) }
+
 pub fn Run.drop_tail(edit self, category: Str, live: Amount) {
   if live.records == 0 {
     _ = @sections.swap_remove(category)

@@ -1,0 +1,49 @@
+// Decides which runs to rewrite. A rewrite merges its runs into one, without their dropped tails or
+// their repeats, so it changes no sample.
+import ./manifest { Manifest }
+import ./runs { Run }
+
+// Runs of about the same size are merged once there are this many. So a record is rewritten once
+// for each eightfold growth of its run, and few files are open at a time.
+const runs_per_tier = 8
+
+fn is_mostly_surplus(run: Run) -> Bool { run.written.bytes > 2 * run.live_bytes() }
+
+fn tier(run: Run) -> Int {
+  var level = 0, rest = run.written.bytes
+  while rest >= runs_per_tier {
+    level += 1
+    rest /= runs_per_tier
+  }
+
+  level
+}
+
+// Returns the runs to merge next, which is no runs once the store is in shape.
+pub fn next_rewrite(listed: [Run]) -> List<Run> {
+  // Rewriting doesn't stop while more than half of any run is dropped tails.
+  claim if result.is_empty() {
+    every run in listed { run.written.bytes - run.live_bytes() <= run.live_bytes() }
+  }
+
+  surplus = listed.filter(is_mostly_surplus)
+  if not surplus.is_empty() { return surplus }
+  for _, peers in listed.group_by(tier) {
+    if peers.size >= runs_per_tier { return peers }
+  }
+
+  []
+}
+
+// A ranking leaves about `keep` different records in a category, so what it has far beyond that is
+// repeats. They're in different runs, and only a merge of all the runs is sure to remove them.
+pub fn is_mostly_repeats(manifest: Manifest) -> Bool {
+  var live = 0, needed = 0
+  for name, _ in manifest.categories {
+    records = manifest.live_records(name)
+    live += records
+    needed += min(records, manifest.keep)
+  }
+
+  live > 2 * needed
+}

@@ -1,0 +1,136 @@
+import io
+import random
+import system { FakeDisk }
+import ./lines { Line }
+import ./manifest { Manifest, SampleSize }
+import ./records { Priority }
+import ./samples
+import ./store { Snapshot, Store }
+
+with Fs, Disk, FileInfo, FileControl = FakeDisk.new()
+
+fn new_engine(keep: SampleSize) -> Engine {
+  store.create("s", Manifest { seed: 0, keep })
+  Engine(Store.open("s"))
+}
+
+// Returns none if the request is refused.
+fn exported(category: Str, size: SampleSize) -> Text? {
+  snapshot = Snapshot.open("s")
+  sample = samples.approve(snapshot, [category], size) catch samples.NeedsDiscarded(_) {
+    return none
+  }
+
+  var text = ""
+  _ = sample.write(piece => text.add(piece.utf8_lossy()))
+  text
+}
+
+// There are few IDs and payloads, so records often repeat. Every fourth ID shares its priority with
+// the next, which real priorities do too seldom for a test to see.
+type Label = walk | sit
+type Id = Int where 10 <= it < 40
+type Payload = Int where 0 <= it < 3
+type Keep = Int where 1 <= it <= 18
+data Arrival { label: Label, id: Id, payload: Payload }
+type Step = offer(List<Arrival>) | offer_and_save(List<Arrival>) | compact
+
+fn weak_priority(id: Id) -> Priority { u64((id - Int(id % 4 == 1)) * 37 % 101) }
+
+// The model remembers every arrival, and sorts them all for each request.
+fn model_sample(arrivals: [Arrival], label: Label, keep: Keep, size: Int) -> Text? {
+  own = arrivals.filter(arrival => arrival.label == label)
+  ids = Set.of(own.map(arrival => arrival.id)).keys().sorted_by(id => (weak_priority(id), id))
+  if size > keep and ids.size > keep { return none }
+  ids.first_items(size)
+    .map(id => {
+      payloads = own.filter(arrival => arrival.id == id).map(arrival => arrival.payload)
+      "{label}\t{id}\t{payloads.max() else panic("the ID arrived")}\n"
+    })
+    .join("")
+}
+
+fn expect_model(arrivals: [Arrival], keep: Keep) {
+  manifest = store.load_manifest("s")
+  for label in Label.all {
+    seen = arrivals.count(arrival => arrival.label == label)
+    expect (manifest.categories.get(label.name)?.seen else 0) == seen
+    if seen == 0 { continue }
+    for size in [1, keep, keep + 1, 100] {
+      expect exported(label.name, size) == model_sample(arrivals, label, keep, size)
+    }
+  }
+}
+
+fn Engine.offer_all(edit self, arrivals: [Arrival]) {
+  for arrival in arrivals {
+    (id, payload) = ("{arrival.id}", "{arrival.payload}")
+    @offer(Line { category: arrival.label.name, id, payload }, weak_priority(arrival.id))
+  }
+}
+
+test "every sample, refusal and count matches a model, whatever the history" (
+  keep: Keep,
+  steps: List<Step>,
+) {
+  var engine = new_engine(keep), offered = List<Arrival>()
+  for step in steps {
+    if step is :offer(arrivals) | :offer_and_save(arrivals) {
+      engine.offer_all(arrivals)
+      offered.extend(arrivals)
+    }
+
+    match step {
+      :offer(_) => continue
+      :offer_and_save(_) => engine.save()
+      :compact => engine.compact()
+    }
+
+    expect_model(offered, keep)
+  }
+}
+
+// Generated steps are too few to fill a tier of runs.
+test "a long history of small saves matches the model" (keep: Keep, seed: u64) {
+  var engine = new_engine(keep), offered = List<Arrival>(), rng = random.new(seed)
+  for _ in 0..8 {
+    for _ in 0..10 {
+      arrival = Arrival {
+        label: Label.all[rng.below(2)],
+        id: 10 + rng.below(30),
+        payload: rng.below(3),
+      }
+
+      engine.offer_all([arrival])
+      offered.push(arrival)
+      engine.save()
+    }
+
+    expect_model(offered, keep)
+  }
+}
+
+fn bytes_in_runs() -> Int {
+  io.list("s").filter(entry => entry.name != "manifest").sum(entry => entry.stat.size)
+}
+
+// In a falling stream every record is admitted, and in a replayed one none becomes surplus.
+type Stream = falling | replayed
+
+test "the files stay near the size of the sample, however long the stream is" {
+  stream = each(Stream.falling, :replayed)
+  payload = "x".repeat(100)
+  var engine = new_engine(keep: 40)
+  for i in 0..1000 {
+    number = match stream {
+      :falling => 9999 - i
+      :replayed => 9999 - i % 40
+    }
+
+    engine.offer(Line { category: "walk", id: "{number}", payload }, u64(number))
+    if i % 20 == 19 {
+      engine.save()
+      expect bytes_in_runs() <= 40 * 114 * 5 / 2
+    }
+  }
+}
