@@ -2,6 +2,7 @@
 import cli
 import io
 import settings
+import sockets
 import system
 import ./blocks { Damaged }
 import ./engine { Engine }
@@ -25,8 +26,11 @@ data Init {
 }
 
 data Add {
-  memory: ByteCount?,  // for records that wait to be saved (default: 64M)
+  memory: ByteCount?,          // for records that wait to be saved (default: 64M)
+  save_every: Interval = 10s,  // how long a line may wait to be saved
 }
+
+type Interval = Duration where it >= 0s, "can't be negative"
 
 data Export {
   size: SampleSize,      // how many records of each category
@@ -53,7 +57,7 @@ ByteCount is FromText {
 
 Command is cli.Cli
 Init is cli.Cli { keep as "--keep N", seed as "--seed N" }
-Add is cli.Cli { memory as "--memory SIZE" }
+Add is cli.Cli { memory as "--memory SIZE", save_every as "--save-every TIME" }
 
 Export is cli.Cli {
   size as "-n --size N"
@@ -76,10 +80,18 @@ table Exit  | code: u8 {
 }
 
 fn add(folder: Path, file: Path?, options: Add) -> Exit {
-  input = io.reader_or_stdin(file)
-  feed_options = feed.Options { batch_bytes: (options.memory else default_memory).bytes }
-  rejected = feed.add_all(Engine(Store.open(folder)), input, feed_options)
-  if rejected > 0 { :bad_lines } else { :done }
+  feed_options = feed.Options {
+    batch_bytes: (options.memory else default_memory).bytes,
+    save_every: options.save_every,
+  }
+
+  outcome = sockets.receive_signals([:int, :term, :hup], signals => {
+    feed.add_all(Engine(Store.open(folder)), io.reader_or_stdin(file), feed_options, signals)
+  })
+
+  // Shells expect a program to end by the signal that it received.
+  if outcome.stopped_by is some(signal) { Signals.exit_with_signal(signal) }
+  if outcome.skipped_a_line { :bad_lines } else { :done }
 }
 
 fn export(folder: Path, options: Export) {

@@ -1,5 +1,6 @@
 // These tests run the real main on a simulated machine.
-import server/scenarios { CommandResult, read_file, run_command, write_file }
+import unix { SignalKind }
+import server/scenarios { CommandResult, read_file, run_command, start_command, wait, write_file }
 
 fn with_tool(scene: fn()) { scenarios.run(main, autostart: false, scene) }
 
@@ -181,5 +182,36 @@ test "compact leaves one run with no surplus, and the same sample" with scenario
     expect stats.contains("runs\t1\n")
       and stats.contains("sit\t2\t1\t")
       and stats.contains("walk\t8\t3\t")
+  })
+}
+
+test "a quiet stream is saved on time, and can be exported while it's open" with scenarios {
+  with_tool(() => {
+    _ = output_of("init s --keep 3")
+    adding = start_command("add s --save-every 5s")
+    adding.type_text("a\t1\tx\na\t2\tha")
+    wait(4s)
+    expect output_of("export s -n 3") == ""
+    wait(2s)
+    expect output_of("export s -n 3") == "a\t1\tx\n"
+    expect run_command("add s") == failure(2, "another command is writing to this store")
+
+    adding.type_text("lf\n")
+    adding.close_input()
+    expect adding.wait_for_exit(1s) == 0
+    expect output_of("export s -n 3").contains("a\t2\thalf\n")
+  })
+}
+
+test "a signal saves the whole lines that have been read" with scenarios {
+  (signal, exit_code) = each((SignalKind.int, 130), (SignalKind.term, 143), (SignalKind.hup, 129))
+  with_tool(() => {
+    _ = output_of("init s --keep 3")
+    adding = start_command("add s")
+    adding.type_text("a\t1\tx\na\t2\tha")
+    wait(1s)
+    adding.signal(signal)
+    expect adding.wait_for_exit(1s) == exit_code
+    expect output_of("export s -n 3") == "a\t1\tx\n"
   })
 }
