@@ -6,16 +6,22 @@ import tasks
 import unix { SignalKind }
 import ./engine { Engine }
 import ./lines
+import ./manifest { Progress }
 import ./records
 
-pub data Options { batch_bytes: Int, save_every: Duration }
+// `source` names the input, so that the lines which an earlier `add` took from it are passed over.
+pub data Options { batch_bytes: Int, save_every: Duration, source: Text? }
+
+// The input doesn't begin with the lines that were taken from its source before.
+pub data SourceChanged { lines: Size }
 
 pub data Outcome { skipped_a_line: Bool = false, stopped_by: SignalKind? = none }
 
 type Feed {
   engine: Engine,
   options: Options,
-  line_number: Size = 0,
+  taken_before: Progress,
+  progress: Progress = Progress {},
   save_deadline: MonotonicTime? = none,  // none while every line has been saved
   outcome: Outcome = Outcome {},
 }
@@ -28,7 +34,8 @@ pub fn add_all(
   options: Options,
   signals: SignalQueue,
 ) -> Outcome {
-  var feed = Feed { engine, options }
+  taken_before = options.source.map(name => engine.store.manifest.progress(name)) else Progress {}
+  var feed = Feed { engine, options, taken_before }
   read_failure = feed.take_stream(edit input, signals)
   feed.save()
   if read_failure is some(error) { fail error }
@@ -54,8 +61,18 @@ fn Feed.take_stream(edit self, edit input: io.Reader, signals: SignalQueue) -> i
     }
   }
 
-  if not input.buffered().is_empty() { @take_line(input.buffered()) }
+  @take_end(input.buffered())
   none
+}
+
+// `rest` is what follows the last line feed.
+fn Feed.take_end(edit self, rest: [u8]) {
+  if @progress.lines < @taken_before.lines { fail SourceChanged { lines: @taken_before.lines } }
+  if rest.is_empty() { return }
+  if @options.source is none { return @take_line(rest) }
+
+  // If the rest of this line came later, the source would seem to have changed.
+  @report_skipped(@progress.lines + 1, "it has no line feed yet, so it's left for the next add")
 }
 
 type Reading = more | ended | interrupted | failed(io.Error)
@@ -84,20 +101,34 @@ fn Feed.time_until_save(self) -> Duration {
 }
 
 fn Feed.save(edit self) {
+  if @options.source is some(name) and @progress.lines > @taken_before.lines {
+    @engine.store.manifest.sources[name] = @progress
+  }
+
   @engine.save()
   @save_deadline = none
 }
 
 fn Feed.take_line(edit self, text: [u8]) {
-  @line_number += 1
+  @progress.advance(text)
+  if @progress.lines > @taken_before.lines { return @take_new_line(text) }
+  if @progress.lines == @taken_before.lines and @progress != @taken_before {
+    fail SourceChanged { lines: @taken_before.lines }
+  }
+}
+
+fn Feed.take_new_line(edit self, text: [u8]) {
   if @save_deadline is none { @save_deadline = Clock.monotonic() + @options.save_every }
-  line = lines.parse(text) catch problem { return @reject(problem) }
+  line = lines.parse(text) catch problem {
+    @engine.store.manifest.rejected += 1
+    return @report_skipped(@progress.lines, problem.message)
+  }
+
   @engine.offer(line, records.priority_of(line.id, @engine.store.manifest.seed))
   if @engine.batch_bytes >= @options.batch_bytes { @save() }
 }
 
-fn Feed.reject(edit self, problem: lines.Problem) {
-  Log.line("sampler: line {@line_number}: {system.unquoted_line(problem.message)}")
+fn Feed.report_skipped(edit self, line_number: Int, reason: Str) {
+  Log.line("sampler: line {line_number}: {system.unquoted_line(reason)}")
   @outcome.skipped_a_line = true
-  @engine.store.manifest.rejected += 1
 }

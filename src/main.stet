@@ -26,9 +26,13 @@ data Init {
 }
 
 data Add {
+  source: SourceName?,         // name the input, so that adding it again takes only its new lines
   memory: ByteCount?,          // for records that wait to be saved (default: 64M)
   save_every: Interval = 10s,  // how long a line may wait to be saved
 }
+
+type SourceName = Text
+  where not it.is_empty() and not it.has('\t') and not it.has('\n'), "must be one field of text"
 
 type Interval = Duration where it >= 0s, "can't be negative"
 
@@ -57,7 +61,10 @@ ByteCount is FromText {
 
 Command is cli.Cli
 Init is cli.Cli { keep as "--keep N", seed as "--seed N" }
-Add is cli.Cli { memory as "--memory SIZE", save_every as "--save-every TIME" }
+
+Add is cli.Cli {
+  source as "--source NAME", memory as "--memory SIZE", save_every as "--save-every TIME"
+}
 
 Export is cli.Cli {
   size as "-n --size N"
@@ -83,6 +90,7 @@ fn add(folder: Path, file: Path?, options: Add) -> Exit {
   feed_options = feed.Options {
     batch_bytes: (options.memory else default_memory).bytes,
     save_every: options.save_every,
+    source: options.source,
   }
 
   outcome = sockets.receive_signals([:int, :term, :hup], signals => {
@@ -148,6 +156,10 @@ fn main() -> u8 {
     match e {
       store.Problem(problem) => report(:failed, problem.message)
       Misuse(misuse) => report(:failed, misuse.message)
+      feed.SourceChanged(changed) => report(
+        :failed,
+        "the input doesn't begin with the {changed.lines.with_noun("line", "lines")} that this source had before",
+      )
       samples.UnknownCategory(unknown) =>
         report(:failed, "the store hasn't seen the category {unknown.name}")
       samples.NeedsDiscarded(refusal) => report(

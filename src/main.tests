@@ -215,3 +215,32 @@ test "a signal saves the whole lines that have been read" with scenarios {
     expect output_of("export s -n 3") == "a\t1\tx\n"
   })
 }
+
+test "a named source's lines are counted once, however often it's added" with scenarios {
+  with_tool(() => {
+    _ = output_of("init s --keep 3")
+    first = "a\t1\tx\nbad\n"
+    expect run_command("add s --source log", input: first).exit_code == 1
+    expect run_command("add s --source log", input: first) == CommandResult {}
+    expect run_command("add s --source log", input: first + "a\t2\tha")
+      == failure(1, "line 3: it has no line feed yet, so it's left for the next add")
+    expect output_of("stats s").contains("seen\t1\nrejected\t1\nruns\t1\nsource\tlog\t2\n")
+
+    _ = output_of("add s --source log", first + "a\t2\thalf\n")
+    _ = output_of("add s --source other", "a\t1\tx\n")
+    expect output_of("stats s").contains("seen\t3\nrejected\t1\n")
+    expect output_of("export s -n 3").contains("a\t2\thalf\n")
+  })
+}
+
+test "a different or shorter input isn't taken for a known source" with scenarios {
+  input = each("a\t1\tx\na\t7\tx\na\t3\tx\n", "a\t1\tx\n", "")
+  with_tool(() => {
+    _ = output_of("init s --keep 3")
+    _ = output_of("add s --source log", "a\t1\tx\na\t2\tx\n")
+    stats = output_of("stats s")
+    expect run_command("add s --source log", input: input)
+      == failure(2, "the input doesn't begin with the 2 lines that this source had before")
+    expect output_of("stats s") == stats
+  })
+}

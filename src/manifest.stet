@@ -7,11 +7,20 @@ import ./runs { Run }
 
 pub type SampleSize = Int where it >= 1, "must be at least 1"
 
+// The lines that have been taken from the start of an input.
+pub data Progress { lines: Size = 0, checksum: u32 = 0 }
+
+pub fn Progress.advance(edit self, line: [u8]) {
+  @lines += 1
+  @checksum = crc.crc32c(crc.crc32c(@checksum, line), "\n")
+}
+
 pub data Manifest {
   seed: u64,
   keep: SampleSize,  // the largest sample of a category that can always be exported
   categories: Map<Text, Category> = Map(),
   rejected: Size = 0,  // lines that weren't records
+  sources: Map<Text, Progress> = Map(),
   runs: List<Run> = [],
   next_run: Size = 1,
 }
@@ -23,6 +32,8 @@ pub fn Manifest.category_names(self) -> List<Text> { @categories.keys().sorted()
 pub fn Manifest.category(self, name: Str) -> Category {
   @categories.get(name) else panic("the caller names a category that has been seen")
 }
+
+pub fn Manifest.progress(self, source: Str) -> Progress { @sources.get(source) else Progress {} }
 
 // A record that's in several runs is counted in each.
 pub fn Manifest.live_records(self, category: Str) -> Int {

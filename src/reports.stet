@@ -5,6 +5,7 @@ pub fn stats(manifest: Manifest) -> Text {
   var text = "keep\t{manifest.keep}\nseed\t{manifest.seed}\n"
   text.add("seen\t{manifest.categories.values().sum(category => category.seen)}\n")
   text.add("rejected\t{manifest.rejected}\nruns\t{manifest.runs.size}\n")
+  for name, progress in manifest.sources { text.add("source\t{name}\t{progress.lines}\n") }
 
   text.add("\ncategory\tseen\tstored\tthreshold\n")
   for name in manifest.category_names() {
