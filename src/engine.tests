@@ -2,7 +2,7 @@ import io
 import random
 import system { FakeDisk }
 import ./lines { Line }
-import ./manifest { Manifest, SampleSize }
+import ./manifest { SampleSize }
 import ./records { Priority }
 import ./samples
 import ./store { Snapshot, Store }
@@ -10,7 +10,7 @@ import ./store { Snapshot, Store }
 with Fs, Disk, FileInfo, FileControl = FakeDisk.new()
 
 fn new_engine(keep: SampleSize) -> Engine {
-  store.create("s", Manifest { seed: 0, keep })
+  store.create("s", seed: 0, keep: keep)
   Engine(Store.open("s"))
 }
 

@@ -7,7 +7,7 @@ import system
 import ./blocks { Damaged }
 import ./engine { Engine }
 import ./feed
-import ./manifest { Manifest, SampleSize }
+import ./manifest { SampleSize }
 import ./reports
 import ./samples
 import ./store { Snapshot, Store }
@@ -135,8 +135,7 @@ fn compact(folder: Path) {
 
 fn run(command: Command) -> Exit {
   match command {
-    :init(folder, options) =>
-      store.create(folder.path(), Manifest { seed: options.seed, keep: options.keep })
+    :init(folder, options) => store.create(folder.path(), options.seed, options.keep)
     :add(folder, file, options) => return add(folder.path(), file?.path(), options)
     :export(folder, options) => export(folder.path(), options)
     :compact(folder) => compact(folder.path())

@@ -1,6 +1,9 @@
 // These tests run the real main on a simulated machine.
 import unix { SignalKind }
-import server/scenarios { CommandResult, read_file, run_command, start_command, wait, write_file }
+import server/scenarios {
+  CommandResult, check_all_or_nothing, check_concurrent, main_host, read_file, read_file_bytes,
+  run_command, start_command, wait, write_file,
+}
 
 fn with_tool(scene: fn()) { scenarios.run(main, autostart: false, scene) }
 
@@ -25,8 +28,13 @@ test "a new store remembers its settings" with scenarios {
 test "init overwrites nothing" with scenarios {
   with_tool(() => {
     _ = output_of("init s --keep 3")
-    expect run_command("init s --keep 4") == failure(2, "a new store needs an empty folder")
-    expect output_of("stats s").starts_with("keep\t3\n")
+    _ = output_of("add s", "a\t1\tx\n")
+    stats = output_of("stats s")
+    other_settings = failure(2, "there's a store here already, with other settings")
+    expect run_command("init s --keep 4") == other_settings
+    expect run_command("init s --keep 3 --seed 1") == other_settings
+    expect run_command("init s --keep 3") == CommandResult {}
+    expect output_of("stats s") == stats
 
     write_file("papers/draft", "text")
     expect run_command("init papers --keep 4") == failure(2, "a new store needs an empty folder")
@@ -242,5 +250,88 @@ test "a different or shorter input isn't taken for a known source" with scenario
     expect run_command("add s --source log", input: input)
       == failure(2, "the input doesn't begin with the 2 lines that this source had before")
     expect output_of("stats s") == stats
+  })
+}
+
+const reads: List<Text> = ["export s -n 3 --counts /dev/stdout"]
+
+// In the store that `fill_store` makes, this batch tightens a threshold and causes a rewrite.
+fn more_lines() -> Text { lines_of("sit", List.filled_by(12, id => "{id}")) }
+
+test "whatever fails, a command happens completely or not at all" with scenarios {
+  command = each("add s in --source in", "compact s")
+  with_tool(() => {
+    fill_store()
+    write_file("in", more_lines())
+    check_all_or_nothing(command, reads: reads)
+  })
+}
+
+test "whatever fails, init makes a whole store or can be run again" with scenarios {
+  with_tool(() => {
+    simulate(() => _ = run_command("init s --keep 3"))
+    expect run_command("init s --keep 3") == CommandResult {}
+    expect output_of("stats s").starts_with("keep\t3\n")
+  })
+}
+
+test "whatever fails in a long add, the store holds the first lines, and resumes" with scenarios {
+  ids: List<Text> = ["1", "2", "3", "4", "5", "6"]
+  with_tool(() => {
+    _ = output_of("init s --keep 2")
+    write_file("in", lines_of("walk", ids))
+    result = simulate(() => run_command("add s in --source in --memory 400"))
+
+    // The count has to come from the same command as the sample, since a power cut between two
+    // commands may undo a save that had failed.
+    export = run_command("export s -n 2")
+    expect export.exit_code == 0
+    seen = export.stderr.lines().get(1)?.split('\t').get(1)?.to_int() else 0
+    if result.exit_code == 0 { expect seen == 6 }
+    lowest = by_priority.filter(id => ids[..seen].has(id))
+    expect export.stdout == lines_of("walk", lowest.first_items(2))
+
+    _ = output_of("add s in --source in")
+    expect run_command("export s -n 2") == CommandResult {
+      stdout: lines_of("walk", by_priority[..2]),
+      stderr: "category\tseen\tsampled\nwalk\t6\t2\n",
+    }
+  })
+}
+
+table Concurrent | arguments: Str {
+  add            | "add s in"
+  compact        | "compact s"
+  export         | "export s -n 3 --counts /dev/stdout"
+}
+
+test "two commands at once act as if one ran after the other" with scenarios {
+  (first, second) = (each(Concurrent.all), each(Concurrent.all))
+  with_tool(() => {
+    fill_store()
+    write_file("in", more_lines())
+    check_concurrent(first.arguments, second.arguments, reads: reads, busy: ["another command"])
+  })
+}
+
+test "a damaged or missing run is reported, and no sample is saved" with scenarios {
+  file = each("s/run-3.summary", "s/run-3.bodies")
+  with_tool(() => {
+    fill_store()
+    _ = output_of("compact s")
+    whole = read_file_bytes(file) else panic("compact wrote run 3")
+    damaged = failure(4, "{file} is damaged")
+    for at in 0..whole.size by 3 {
+      var changed = copy whole
+      changed[at] ^= 1
+      for contents in [changed, copy whole[..at]] {
+        write_file(file, contents)
+        expect run_command("export s -n 3 -o out") == damaged and read_file("out") is none
+      }
+    }
+
+    expect run_command("compact s") == damaged
+    main_host().edit_disk(disk => _ = disk.files.swap_remove(file))
+    expect run_command("export s -n 3") == damaged
   })
 }

@@ -4,24 +4,30 @@ import file_changes
 import file_trees
 import io
 import ./blocks { Damaged }
-import ./manifest { Manifest }
+import ./manifest { Manifest, SampleSize }
 import ./runs { OpenRun, Run }
 
 pub table Problem | message: Str {
   not_a_store     | "there's no store here"
   not_empty       | "a new store needs an empty folder"
+  other_settings  | "there's a store here already, with other settings"
   busy            | "another command is writing to this store"
 }
 
 const manifest_name = "manifest"
 
-pub fn create(folder: Path, manifest: Manifest) {
+// A store that has these settings already is left as it is, apart from being made durable. So this
+// can be repeated after a failure, which may have left a manifest that a power cut would undo.
+pub fn create(folder: Path, seed: u64, keep: SampleSize) {
   io.make_folders(folder)
   _lock = lock(folder)
-  if io.list_names(folder).any(name => not file_trees.is_unfinished(name)) {
-    fail Problem.not_empty
+  manifest = load_manifest(folder) catch Problem(_) {
+    names = io.list_names(folder)
+    if names.any(name => not file_trees.is_unfinished(name)) { fail Problem.not_empty }
+    Manifest { seed, keep }
   }
 
+  if manifest.seed != seed or manifest.keep != keep { fail Problem.other_settings }
   save_manifest(folder, manifest)
 }
 
