@@ -133,13 +133,18 @@ fn compact(folder: Path) {
   engine.compact()
 }
 
+fn print_stats(folder: Path) {
+  text = reports.stats(store.load_manifest(folder))
+  io.with_stdout(add_bytes => add_bytes(text))
+}
+
 fn run(command: Command) -> Exit {
   match command {
     :init(folder, options) => store.create(folder.path(), options.seed, options.keep)
     :add(folder, file, options) => return add(folder.path(), file?.path(), options)
     :export(folder, options) => export(folder.path(), options)
     :compact(folder) => compact(folder.path())
-    :stats(folder) => io.write_stdout(reports.stats(store.load_manifest(folder.path())))
+    :stats(folder) => print_stats(folder.path())
   }
 
   :done

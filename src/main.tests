@@ -193,6 +193,16 @@ test "compact leaves one run with no surplus, and the same sample" with scenario
   })
 }
 
+test "a reader that goes away ends the tool quietly" with scenarios {
+  command = each("stats s", "export s -n 3")
+  with_tool(() => {
+    fill_store()
+    process = start_command(command)
+    process.close_output()
+    expect process.wait_for_exit(1m) == 141 and process.stderr() == ""
+  })
+}
+
 test "a quiet stream is saved on time, and can be exported while it's open" with scenarios {
   with_tool(() => {
     _ = output_of("init s --keep 3")
