@@ -22,6 +22,17 @@ pub type Engine {
 pub fn Engine.new(take store: Store) -> Engine { Engine { store } }
 
 pub fn Engine.offer(edit self, line: Line, priority: Priority) {
+  claim @store.manifest.categories.get(line.category)?.seen
+    == ((old @store).manifest.categories.get(line.category)?.seen else 0) + 1
+
+  // A record is only passed over if it's at or above its category's threshold.
+  claim if (old @store).manifest.categories.get(line.category)?.admits(priority) else true {
+    @batch.get(line.category)?.last() is some(record)
+      and record.priority == priority
+      and record.id == line.id
+      and record.payload == line.payload
+  }
+
   edit category = @store.manifest.categories.get_or_insert(line.category, Category())
   if not category.arrive(priority) { return }
 

@@ -63,7 +63,9 @@ Command is cli.Cli
 Init is cli.Cli { keep as "--keep N", seed as "--seed N" }
 
 Add is cli.Cli {
-  source as "--source NAME", memory as "--memory SIZE", save_every as "--save-every TIME"
+  source as "--source NAME"
+  memory as "--memory SIZE"
+  save_every as "--save-every TIME"
 }
 
 Export is cli.Cli {
@@ -103,6 +105,10 @@ fn add(folder: Path, file: Path?, options: Add) -> Exit {
 }
 
 fn export(folder: Path, options: Export) {
+  // A refused request writes nothing.
+  claim before io.save_or_print(_, _) { samples.approve returned _ }
+  claim never uses files except [files.read, io.save_or_print]
+
   out = options.out?.path()
   counts = options.counts?.path()
   check_outputs(folder, out, counts)
@@ -160,10 +166,10 @@ fn main() -> u8 {
     match e {
       store.Problem(problem) => report(:failed, problem.message)
       Misuse(misuse) => report(:failed, misuse.message)
-      feed.SourceChanged(changed) => report(
-        :failed,
-        "the input doesn't begin with the {changed.lines.with_noun("line", "lines")} that this source had before",
-      )
+      feed.SourceChanged(changed) => {
+        taken = changed.lines.with_noun("line", "lines")
+        report(:failed, "the input doesn't begin with the {taken} that this source had before")
+      }
       samples.UnknownCategory(unknown) =>
         report(:failed, "the store hasn't seen the category {unknown.name}")
       samples.NeedsDiscarded(refusal) => report(

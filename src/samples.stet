@@ -15,6 +15,14 @@ pub type Sample { snapshot: read Snapshot, categories: List<Text>, size: SampleS
 // An empty `wanted` stands for every category.
 pub fn approve(snapshot: Snapshot, wanted: [Text], size: SampleSize) -> Sample {
   from snapshot
+  claim if size <= snapshot.manifest.keep { never fails NeedsDiscarded }
+
+  // No sample reaches past the records that a threshold was sure to leave.
+  claim if succeeds {
+    result.size == size and every name in result.categories {
+      size <= snapshot.manifest.keep or snapshot.manifest.category(name).threshold is none
+    }
+  }
 
   manifest = snapshot.manifest
   for name in wanted {
@@ -22,7 +30,11 @@ pub fn approve(snapshot: Snapshot, wanted: [Text], size: SampleSize) -> Sample {
   }
 
   categories = manifest.category_names().filter(name => wanted.is_empty() or wanted.has(name))
-  for category in categories {
+  for at, category in categories {
+    invariant every name in categories[..at] {
+      size <= manifest.keep or manifest.category(name).threshold is none
+    }
+
     if size > manifest.keep and has_overflowed(snapshot, category) {
       fail NeedsDiscarded { category, keep: manifest.keep }
     }
@@ -53,6 +65,10 @@ pub fn Sample.write(self, add: fn([u8]) fails io.Error) -> Map<Text, Size> {
     while written < @size and merge.next() is some(record) {
       Line { category, id: record.id, payload: record.payload }.write(add)
       written += 1
+    }
+
+    if written < @size and @snapshot.manifest.category(category).threshold is not none {
+      panic("a threshold leaves at least `keep` records")
     }
 
     sizes[category] = written
