@@ -1,6 +1,49 @@
 #!/bin/sh
-# Tries the built program, $PROGRAM, on a real disk. It runs in an empty folder.
+# Runs three million records through the built program, $PROGRAM, into a sample that's many times
+# --memory. It runs in an empty folder.
 set -eu
 
-"$PROGRAM" init store --keep 100 --seed 7
-"$PROGRAM" stats store | grep -q '^keep.100$'
+count=3000000
+keep=100000
+
+# Prints the records from $1 to $2 in steps of $3. The category "rare" never fills.
+stream() {
+  awk -v first="$1" -v last="$2" -v step="$3" 'BEGIN {
+    for (i = first; i != last + step; i += step)
+      printf "%s\t%d\t0.25 0.50 0.75 %d\n", (i % 1000 ? "class" i % 3 : "rare"), i, i
+  }'
+}
+
+"$PROGRAM" init forward --keep $keep --seed 7
+"$PROGRAM" init backward --keep $keep --seed 7
+stream 1 $count 1 | "$PROGRAM" add forward --memory 4M
+stream $count 1 -1 | "$PROGRAM" add backward
+"$PROGRAM" compact backward
+
+# Neither the order nor the merges change the sample or the counts.
+"$PROGRAM" export forward --size $keep --out forward.tsv --counts forward.counts
+"$PROGRAM" export backward --size $keep --out backward.tsv --counts backward.counts
+cmp forward.tsv backward.tsv
+cmp forward.counts backward.counts
+{
+  printf 'category\tseen\tsampled\n'
+  printf 'class%d\t999000\t100000\n' 0 1 2
+  printf 'rare\t3000\t3000\n'
+} | diff - forward.counts
+
+# A smaller sample is the start of each category in the larger one.
+"$PROGRAM" export forward --size 5000 --counts /dev/null > small.tsv
+awk '++taken[$1] <= 5000' forward.tsv | cmp - small.tsv
+
+# The sample is fair: each tenth of the stream has a tenth of it, within 3% (five deviations).
+awk -v count=$count '{ tenths[int(($2 - 1) * 10 / count)]++ } END {
+  for (i = 0; i < 10; i++) if (tenths[i] < NR * 0.097 || tenths[i] > NR * 0.103) exit 1
+}' forward.tsv
+
+# The files are near the size of the sample, which is a tenth of the stream.
+test "$(cat forward/* | wc -c)" -le $(($(wc -c < forward.tsv) * 5 / 2))
+
+code=0
+"$PROGRAM" export forward --size $((keep + 1)) > refused.tsv 2> /dev/null || code=$?
+test $code = 3
+test ! -s refused.tsv
