@@ -64,15 +64,14 @@ pub fn Engine.compact(edit self) {
 }
 
 fn Engine.seal(edit self) {
-  var writer = @store.start_run()
-  for name, edit arrivals in @batch {
-    for record in records.in_run_order(replace(edit arrivals, [])) { writer.add(record) }
-    writer.end_section(name)
-  }
-
-  @store.add_run(writer)
-  @batch.clear()
+  var batch = replace(edit @batch, Map())
   @batch_bytes = 0
+  @store.add_run(
+    (edit writer) => for name, edit arrivals in batch {
+      for record in records.in_run_order(replace(edit arrivals, [])) { writer.add(record) }
+      writer.end_section(name)
+    }
+  )
 }
 
 type Scope = those_due | all
@@ -91,14 +90,15 @@ fn Engine.tighten_thresholds(edit self, scope: Scope) {
 // Replaces these runs with one that has their live records.
 fn Engine.rewrite(edit self, chosen: [Run]) {
   open_runs = @store.open_runs(chosen)
-  var writer = @store.start_run()
-  for name, _ in @store.manifest.categories {
-    var merge = Merge(open_runs, name)
-    while merge.next() is some(record) { writer.add(record) }
-    writer.end_section(name)
-  }
+  names = @store.manifest.category_names()
+  @store.add_run(
+    (edit writer) => for name in names {
+      var merge = Merge(open_runs, name)
+      while merge.next() is some(record) { writer.add(record) }
+      writer.end_section(name)
+    }
+  )
 
-  @store.add_run(writer)
   @store.manifest.runs.retain(run => not chosen.any(replaced => replaced.number == run.number))
   @store.commit()
 }

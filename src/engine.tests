@@ -134,3 +134,19 @@ test "the files stay near the size of the sample, however long the stream is" {
     }
   }
 }
+
+test "a run that doesn't fit on the disk is removed" {
+  var engine = new_engine(keep: 5)
+  engine.offer(Line { category: "walk", id: "1", payload: "x".repeat(5000) }, 1)
+  Fs.free_bytes = 3000
+  expect engine.save() fails io.Error { reason: :full, .. }
+  expect io.list_names("s") == ["manifest"]
+}
+
+test "a store can be opened when a killed writer's run has filled the disk" {
+  _ = new_engine(keep: 5)
+  io.save("s/run-1.bodies", "x".repeat(5000))
+  Fs.free_bytes = 0
+  _ = Store.open("s")
+  expect io.list_names("s") == ["manifest"]
+}

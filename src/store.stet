@@ -58,10 +58,11 @@ pub fn Store.open(folder: Path) -> Store {
   held = lock(folder)
   opened = Store { manifest: load_manifest(folder), folder, lock: held }
 
-  // This clears away what a crash left. The manifest is saved again first, since the last writer
-  // may have stopped before it was durable.
-  opened.commit()
+  // What a crash left half written goes first, since it may have filled the disk. The runs that the
+  // last writer replaced go after a new commit, since its own may not have become durable.
   _ = file_changes.remove_temps(folder)
+  opened.remove_runs(number => number >= opened.manifest.next_run)
+  opened.commit()
   opened
 }
 
@@ -69,30 +70,41 @@ pub fn Store.open_runs(self, listed: [Run]) -> List<OpenRun> {
   listed.map(run => OpenRun.open(@folder, @manifest.seed, run))
 }
 
-pub fn Store.start_run(edit self) -> runs.Writer {
-  number = @manifest.next_run
-  @manifest.next_run += 1
-  runs.Writer.create(@folder, @manifest.seed, number)
-}
-
-pub fn Store.add_run(edit self, take writer: runs.Writer) {
+// Adds a run with the records that `fill` writes.
+pub fn Store.add_run<E>(edit self, fill: fn(edit runs.Writer) fails E | io.Error) {
   // A run is only listed once its files and their names are durable.
-  claim if succeeds { runs.Writer.finish returned _ and io.sync returned _ }
+  claim if succeeds { runs.Writer.finish returned _ and io.sync returned _ } except [fill]
   claim if fails { identical(@manifest, old @manifest) }
 
-  run = writer.finish()
-  io.sync(@folder)
+  number = @manifest.next_run
+  run = {
+    var writer = runs.Writer.create(@folder, @manifest.seed, number)
+    fill(edit writer)
+    written = writer.finish()
+    io.sync(@folder)
+    written
+  } catch failure {
+    // If this fails too, the next writer removes them, and the first failure is the one to report.
+    @remove_runs(unfinished => unfinished == number) catch _ {}
+    fail failure
+  }
+
   @manifest.runs.push(run)
+  @manifest.next_run += 1
 }
 
 pub fn Store.commit(self) {
   claim before io.remove(_, _) { io.save returned _ }
 
   save_manifest(@folder, @manifest)
+  @remove_runs(number => not @manifest.runs.any(run => run.number == number))
+}
+
+fn Store.remove_runs(self, is_unwanted: fn(Size) -> Bool) {
   for name in io.list_names(@folder) {
-    number = runs.number_in(name) else continue
-    if @manifest.runs.any(run => run.number == number) { continue }
-    io.remove("{@folder}/{name}", durable: false)
+    if runs.number_in(name) is some(number) and is_unwanted(number) {
+      io.remove("{@folder}/{name}", durable: false)
+    }
   }
 }
 
