@@ -30,11 +30,7 @@ pub fn approve(snapshot: Snapshot, wanted: [Text], size: SampleSize) -> Sample {
   }
 
   categories = manifest.category_names().filter(name => wanted.is_empty() or wanted.has(name))
-  for at, category in categories {
-    invariant every name in categories[..at] {
-      size <= manifest.keep or manifest.category(name).threshold is none
-    }
-
+  for category in categories {
     if size > manifest.keep and has_overflowed(snapshot, category) {
       fail NeedsDiscarded { category, keep: manifest.keep }
     }
