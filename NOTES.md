@@ -18,3 +18,23 @@
 5. A crash, a full disk or a second command never loses what was saved, or leaves half a save.
 6. A damaged file is reported, and never passed off as a sample.
 7. Memory doesn't grow with the sample, and the files don't grow with the stream.
+
+## Other rules
+- A store's `--keep` and `--seed` never change. `init` with the same ones succeeds and changes nothing.
+- A category with no more than `--keep` records is exported whole for any size that's large enough.
+- If one of the requested categories is refused, or has never been seen, nothing is exported.
+- A sample has its categories in the byte order of their names, each from its lowest priority up. IDs
+  break ties. The same ID in two categories is two records.
+- A category is UTF-8, and neither it nor an ID is empty. A payload is any bytes but a line feed, and
+  is kept exactly, with any tabs or carriage return. A byte-order mark before a category is dropped.
+- A line that isn't a record, even a blank one, is reported and skipped, and `stats` counts it as rejected.
+- A last line with no line feed is a record, except after a signal or with `--source`, where the
+  rest of it may be still to come.
+- A `--source` has to be sent again from its start. If its earlier lines differ, nothing is added.
+  Without `--source`, lines that are sent again after a crash are counted again.
+- SIGINT, SIGTERM and SIGHUP save the whole lines that were read. A kill loses those since the last save.
+- A save that failed or was killed may show in an export, and then be undone by a power cut.
+- Only one command writes to a store at a time. A second fails at once.
+- Damage is found when its block is read. An export to standard output may have printed a correct
+  start by then, so check the exit code. `--out` is written whole or not at all, and not in the store.
+- `stored` in `stats` can be above `--keep`, since it includes repeats and records not yet ranked.
