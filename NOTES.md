@@ -37,4 +37,6 @@
 - Only one command writes to a store at a time. A second fails at once.
 - Damage is found when its block is read. An export to standard output may have printed a correct
   start by then, so check the exit code. `--out` is written whole or not at all, and not in the store.
+- A folder that has a run's file but no manifest is a damaged store, even to `init`, and no command
+  changes it. One that has neither isn't a store.
 - `stored` in `stats` can be above `--keep`, since it includes repeats and records not yet ranked.

@@ -345,3 +345,24 @@ test "a damaged or missing run is reported, and no sample is saved" with scenari
     expect run_command("export s -n 3") == damaged
   })
 }
+
+test "a store that has lost its manifest is damaged, and its runs are left alone" with scenarios {
+  command = each("init s --keep 3", "add s", "export s -n 1", "compact s", "stats s")
+  with_tool(() => {
+    fill_store()
+    _ = output_of("compact s")
+    bodies = read_file_bytes("s/run-3.bodies") else panic("compact wrote run 3")
+    main_host().edit_disk(disk => _ = disk.files.swap_remove("s/manifest"))
+
+    expect run_command(command) == failure(4, "s/manifest is damaged")
+    expect read_file_bytes("s/run-3.bodies") == bodies and read_file("s/manifest") is none
+  })
+}
+
+test "a file, or a folder with no runs, isn't taken for a damaged store" with scenarios {
+  (command, path) = (each("add", "compact", "stats"), each("papers", "papers/run-1.txt"))
+  with_tool(() => {
+    write_file("papers/run-1.txt", "text")
+    expect run_command("{command} {path}") == failure(2, "there's no store here")
+  })
+}

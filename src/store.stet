@@ -119,11 +119,23 @@ fn lock(folder: Path) -> io.Lock {
 
 pub fn load_manifest(folder: Path) -> Manifest {
   path: Path = "{folder}/{manifest_name}"
+  damaged = Damaged { file: path.display() }
   file = io.read(path) catch io.Error { reason: :missing | :not_folder, .. } {
-    fail Problem.not_a_store
+    if not has_runs(folder) { fail Problem.not_a_store }
+
+    // A store has its manifest before its first run, but both may have been made since that read.
+    io.read(path) catch io.Error { reason: :missing, .. } { fail damaged }
   }
 
-  Manifest.decode(file) else fail Damaged { file: path.display() }
+  Manifest.decode(file) else fail damaged
+}
+
+fn has_runs(folder: Path) -> Bool {
+  names = io.list_names(folder) catch io.Error { reason: :missing | :not_folder, .. } {
+    return false
+  }
+
+  names.any(name => runs.number_in(name) is not none)
 }
 
 fn save_manifest(folder: Path, manifest: Manifest) {
