@@ -8,6 +8,9 @@
   been discarded can't be told from a new record without remembering every ID.
 - **When is a record discarded?** Here, as soon as its category has `--keep` records with lower
   priorities, even if its bytes are still on disk. So a refusal doesn't depend on merge history.
+- **What does a failed export leave of `--out` and `--counts`?** Two files can't be replaced in one
+  step. Here each is whole, and `--out` is replaced last (rule 8). So a failure or a kill in those last
+  steps can leave new counts beside the old sample. A sample that goes to a pipe comes before its counts.
 
 ## Rules that must always hold
 1. A category's sample is exactly its lowest-priority records, whatever order they came in and
@@ -18,6 +21,7 @@
 5. A crash, a full disk or a second command never loses what was saved, or leaves half a save.
 6. A damaged file is reported, and never passed off as a sample.
 7. Memory doesn't grow with the sample, and the files don't grow with the stream.
+8. An export never replaces its `--out` file until its `--counts` have been written.
 
 ## Other rules
 - A store's `--keep` and `--seed` never change. `init` with the same ones succeeds and changes nothing.

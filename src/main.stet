@@ -115,10 +115,26 @@ fn export(folder: Path, options: Export) {
 
   snapshot = Snapshot.open(folder)
   sample = samples.approve(snapshot, options.category, options.size)
-  var sizes = Map<Text, Size>()
-  io.save_or_print(out, add_bytes => sizes = sample.write(add_bytes))
 
-  table_text = reports.counts(snapshot.manifest, sizes)
+  // A saved sample only takes its name when the closure returns, so it's never there without its
+  // counts. A stream has to end first, since its reader may not turn to the counts until then.
+  are_counts_first = counts is not none and is_saved_whole(out)
+  var table_text = ""
+  io.save_or_print(out, add_bytes => {
+    table_text = reports.counts(snapshot.manifest, sample.write(add_bytes))
+    if are_counts_first { write_counts(counts, table_text) }
+  })
+
+  if not are_counts_first { write_counts(counts, table_text) }
+}
+
+// Whether this output is a regular file or will be one, and not a pipe or a device.
+fn is_saved_whole(output: Path?) -> Bool {
+  path = output else return false
+  io.stat(path)?.kind is none | some(:file)
+}
+
+fn write_counts(counts: Path?, table_text: Str) {
   if counts is none { return io.print_error(table_text.trim_end()) }
   io.save_or_print(counts, add_bytes => add_bytes(table_text))
 }

@@ -152,6 +152,48 @@ test "an output can't overwrite the store or the other output" with scenarios {
   })
 }
 
+test "an export that can't write one of its files leaves the other as it was" with scenarios {
+  outputs = each(
+    "-o old --counts missing/counts",
+    "-o old --counts folder",
+    "-o missing/out --counts old",
+    "-o folder --counts old",
+  )
+
+  with_tool(() => {
+    fill_store()
+    write_file("folder/file", "")
+    write_file("old", "earlier")
+    expect run_command("export s -n 2 {outputs}").exit_code == 2
+    expect read_file("old") == "earlier"
+  })
+}
+
+test "whatever fails in an export, each file is whole and a new sample has its counts"
+    with scenarios {
+  sample = lines_of("sit", ["1"]) + lines_of("walk", by_priority[..2])
+  counts = "category\tseen\tsampled\nsit\t1\t1\nwalk\t8\t2\n"
+  with_tool(() => {
+    fill_store()
+    for file in ["a/out", "b/counts"] { write_file(file, "earlier") }
+    result = simulate(() => run_command("export s -n 2 -o a/out --counts b/counts"))
+
+    if result.exit_code == 0 or read_file("a/out") != "earlier" {
+      expect read_file("a/out") == sample and read_file("b/counts") == counts
+    } else {
+      expect read_file("b/counts") == "earlier" or read_file("b/counts") == counts
+    }
+  })
+}
+
+test "counts that share a stream with the sample come after it" with scenarios {
+  with_tool(() => {
+    fill_store()
+    apart = run_command("export s -n 2")
+    expect output_of("export s -n 2 --counts /dev/stdout") == apart.stdout + apart.stderr
+  })
+}
+
 test "once there's a threshold, a record above it is counted and not stored" with scenarios {
   with_tool(() => {
     _ = output_of("init s --keep 3")

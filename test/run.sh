@@ -35,6 +35,13 @@ cmp forward.counts backward.counts
 "$PROGRAM" export forward --size 5000 --counts /dev/null > small.tsv
 awk '++taken[$1] <= 5000' forward.tsv | cmp - small.tsv
 
+# One reader can take the sample from a named pipe, and then the counts from another.
+mkfifo sample.pipe counts.pipe
+timeout 60 "$PROGRAM" export forward --size $keep --out sample.pipe --counts counts.pipe &
+timeout 60 cat sample.pipe counts.pipe > piped
+wait $!
+cat forward.tsv forward.counts | cmp - piped
+
 # The sample is fair: each tenth of the stream has a tenth of it, within 3% (five deviations).
 awk -v count=$count '{ tenths[int(($2 - 1) * 10 / count)]++ } END {
   for (i = 0; i < 10; i++) if (tenths[i] < NR * 0.097 || tenths[i] > NR * 0.103) exit 1
