@@ -1,0 +1,84 @@
+// What a sample is, for claims to refer to. None of this is built, and it calls none of the code
+// that it's used to judge.
+import ./records { Record }
+
+// Whether a sample takes the first before the second. Copies of one record tie.
+pub spec fn is_below(first: Record, second: Record) -> Bool {
+  first.priority < second.priority or (first.priority == second.priority and first.id < second.id)
+}
+
+// No record is there twice, and each is below all those after it.
+pub spec fn is_ascending(list: [Record]) -> Bool {
+  every j in 0..list.size {
+    every i in 0..j { is_below(list[i], list[j]) }
+  }
+}
+
+// Whether `kept` is this record, or a copy that counts in its place.
+pub spec fn stands_for(kept: Record, record: Record) -> Bool {
+  kept.priority == record.priority and kept.id == record.id and kept.payload >= record.payload
+}
+
+pub spec fn covers(list: [Record], record: Record) -> Bool {
+  any kept in list { stands_for(kept, record) }
+}
+
+// `taken` has some of the population, in order, and whatever it leaves out is above all of them.
+pub spec fn is_lowest(taken: [Record], population: [Record]) -> Bool {
+  is_ascending(taken)
+    and (every record in taken { population.has(record) })
+    and every record in population {
+      covers(taken, record) or every lower in taken { is_below(lower, record) }
+    }
+}
+
+// `taken` has all of the population, in order, apart from the copies that don't count.
+pub spec fn is_whole(taken: [Record], population: [Record]) -> Bool {
+  is_lowest(taken, population) and every record in population { covers(taken, record) }
+}
+
+// A sample is the lowest `size` records, or all of them if there are fewer.
+pub spec fn is_sample(taken: [Record], size: Int, population: [Record]) -> Bool {
+  (taken.size == size and is_lowest(taken, population))
+    or (taken.size < size and is_whole(taken, population))
+}
+
+// The lists may differ in their order, and in how often they repeat a record.
+pub spec fn has_same_records(first: [Record], second: [Record]) -> Bool {
+  (every record in first { second.has(record) }) and every record in second { first.has(record) }
+}
+
+// A smaller sample is the start of a larger one, and two of one size are equal, whatever order the
+// records came in.
+pub proof fn samples_are_nested(
+  small: [Record],
+  small_size: Int,
+  large: [Record],
+  large_size: Int,
+  population: [Record],
+  reordered: [Record],
+) {
+  require has_same_records(population, reordered), small_size <= large_size
+  require is_sample(small, small_size, population), is_sample(large, large_size, reordered)
+  claim small.is_prefix_of(large)
+  claim if small_size == large_size { small == large }
+
+  lowest_agree(small, large, population, min(small.size, large.size))
+  if large.size < small.size { prove covers(large, small[large.size]) }
+  if small.size < large.size and small.size < small_size { prove covers(small, large[small.size]) }
+}
+
+proof fn lowest_agree(first: [Record], second: [Record], population: [Record], count: Int) {
+  require is_lowest(first, population), is_lowest(second, population)
+  require 0 <= count <= min(first.size, second.size)
+  claim every i in 0..count { first[i] == second[i] }
+
+  if count > 0 {
+    lowest_agree(first, second, population, count - 1)
+    prove population.has(first[count - 1]) and population.has(second[count - 1])
+    prove not is_below(first[count - 1], second[count - 1])
+    prove not is_below(second[count - 1], first[count - 1])
+    prove stands_for(first[count - 1], second[count - 1])
+    prove stands_for(second[count - 1], first[count - 1])
+  }
+}
