@@ -5,6 +5,7 @@ import crc
 import io
 import leb128
 import ./blocks { Damaged, Extent }
+import ./contents { Contents }
 import ./records { Priority, Record }
 
 // What a summary says of one record.
@@ -126,6 +127,8 @@ pub fn OpenRun.open(folder: Path, seed: u64, run: Run) -> OpenRun {
   }
 }
 
+pub spec fn listing(open_runs: [OpenRun]) -> [Run] { open_runs.map(open_run => open_run.run) }
+
 fn open_listed(path: Path) -> io.File {
   io.open(path) catch io.Error { reason: :missing, .. } { fail Damaged { file: path.display() } }
 }
@@ -134,6 +137,10 @@ fn open_listed(path: Path) -> io.File {
 pub fn Run.section(self, category: Str) -> Section {
   nothing = Extent { offset: 0, size: 0 }
   @sections.get(category) else Section { summary: nothing, bodies: nothing, live: Amount {} }
+}
+
+pub spec fn Run.live_count(self, category: Str) -> Size {
+  @sections.get(category)?.live.records else 0
 }
 
 pub fn Run.live_bytes(self) -> Int { @sections.values().sum(section => section.live.bytes) }
@@ -147,8 +154,11 @@ pub fn Run.drop_tail(edit self, category: Str, live: Amount) {
   }
 }
 
+// A reader's place in a section: it has given out the first `at` of the `end` live records.
+pub data Cursor { run_number: ProofOnly<Size>, category: ProofOnly<Text>, at: Size = 0, end: Size }
+
 // Reads the entries of a section's live records, without touching their bodies.
-pub type EntryReader { summary: blocks.Reader, left: Size }
+pub type EntryReader { summary: blocks.Reader, pub readonly cursor: Cursor }
 
 pub fn OpenRun.entries(self, category: Str) -> EntryReader {
   from self
@@ -156,18 +166,22 @@ pub fn OpenRun.entries(self, category: Str) -> EntryReader {
   section = @run.section(category)
   EntryReader {
     summary: blocks.Reader(@summary, @summary_salt, section.summary),
-    left: section.live.records,
+    cursor: Cursor {
+      run_number: proof_only(@run.number),
+      category: proof_only(category),
+      end: section.live.records,
+    },
   }
 }
 
 pub fn EntryReader.next(edit self) -> Entry? {
-  if @left == 0 { return none }
-  @left -= 1
+  if @cursor.at >= @cursor.end { return none }
+  @cursor.at += 1
   Entry { priority: @summary.le64(), id_size: @summary.size(), payload_size: @summary.size() }
 }
 
 // Reads a section's live records.
-pub type RecordReader { entries: EntryReader, bodies: blocks.Reader }
+pub type RecordReader { pub readonly entries: EntryReader, bodies: blocks.Reader }
 
 pub fn OpenRun.records(self, category: Str) -> RecordReader {
   from self

@@ -73,12 +73,5 @@ proof fn lowest_agree(first: [Record], second: [Record], population: [Record], c
   require 0 <= count <= min(first.size, second.size)
   claim every i in 0..count { first[i] == second[i] }
 
-  if count > 0 {
-    lowest_agree(first, second, population, count - 1)
-    prove population.has(first[count - 1]) and population.has(second[count - 1])
-    prove not is_below(first[count - 1], second[count - 1])
-    prove not is_below(second[count - 1], first[count - 1])
-    prove stands_for(first[count - 1], second[count - 1])
-    prove stands_for(second[count - 1], first[count - 1])
-  }
+  if count > 0 { lowest_agree(first, second, population, count - 1) }
 }

@@ -1,0 +1,53 @@
+// What the files of the runs hold, for claims to refer to. None of this is built.
+//
+// A proof can't know what a file will read as. So a claim about stored records is made for every
+// `Contents`, on the condition that it matches the files. That runs do read back is only tested.
+import ./records { Record }
+import ./runs { Cursor, RecordReader, Run }
+import ./sampling { is_ascending }
+
+// The records for each run number and category, with any tail that has been dropped since.
+pub spec type Contents { sections: SpecMap<(Size, Text), List<Record>> }
+
+// A list that's out of order counts as empty, so no `Contents` matches a run that is.
+pub spec fn Contents.section(self, run_number: Size, category: Str) -> [Record] {
+  opaque
+
+  claim is_ascending(result)
+
+  found = @sections.get((run_number, category)) else return []
+  if is_ascending(found) { found } else { [] }
+}
+
+// Every record that has been read so far is the one that these contents have in its place.
+pub spec fn Contents.match_files(self) -> Bool {
+  every RecordReader.next(reader) returned record {
+    record is none or record == @last_read(reader.entries.cursor)
+  }
+}
+
+pub spec fn Contents.live(self, run: Run, category: Str) -> [Record] {
+  @section(run.number, category).first_items(run.live_count(category))
+}
+
+// A category's live records in all of these runs, with their repeats.
+pub spec fn Contents.stored(self, listed: [Run], category: Str) -> [Record] {
+  opaque
+
+  claim every record: Record {
+    result.has(record) == any run in listed { @live(run, category).has(record) }
+  }
+
+  listed.flat_map(run => @live(run, category))
+}
+
+pub spec fn Contents.unread(self, cursor: Cursor) -> [Record] {
+  claim is_ascending(result)
+
+  live = @section(cursor.run_number, cursor.category).first_items(cursor.end)
+  live[min(cursor.at, live.size)..]
+}
+
+spec fn Contents.last_read(self, cursor: Cursor) -> Record? {
+  @section(cursor.run_number, cursor.category).get(cursor.at - 1)
+}
