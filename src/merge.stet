@@ -4,7 +4,7 @@ part proofs/merge
 import ./contents { Contents }
 import ./records { Record }
 import ./runs { OpenRun, RecordReader, Run }
-import ./sampling { covers, is_below, is_lowest, is_whole, stands_for }
+import ./sampling { covers, is_below, is_lowest, is_whole, ranked, stands_for }
 
 // The next record of `readers[source]`.
 type Head { record: Record, source: Int }
@@ -85,6 +85,13 @@ pub fn Merge.next(edit self) -> Record? {
     }
   }
 
+  // It returns the lowest record that it hasn't returned yet, and ends only when none is left.
+  claim every contents: Contents {
+    if succeeds and contents.match_files() and (old self).is_sound(contents) {
+      result == ranked(@population(contents)).get(old @given.size)
+    }
+  }
+
   spec start = self
   record = try @take_head()
   while @heads.peek() is some(head) and head.record.is_copy_of(record) {
@@ -147,5 +154,7 @@ pub spec fn Merge.population(self, contents: Contents) -> [Record] {
 
 // What has been given out so far is the lowest of the population, and the rest is still to come.
 pub spec fn Merge.is_sound(self, contents: Contents) -> Bool {
+  opaque
+
   is_lowest(@given, @population(contents)) and @has_every_head(contents) and @has_the_rest(contents)
 }

@@ -1,8 +1,11 @@
 // Decides whether a sample can be exported, and writes it.
 import io
+import ./contents { Contents }
 import ./lines { Line }
 import ./manifest { SampleSize }
 import ./merge { Merge }
+import ./records { Record }
+import ./sampling { ranked, sample_of }
 import ./store { Snapshot }
 
 pub data UnknownCategory { name: Text }
@@ -52,23 +55,73 @@ fn has_overflowed(snapshot: Snapshot, category: Str) -> Bool {
   true
 }
 
+spec fn Sample.records(self, contents: Contents, category: Str) -> [Record] {
+  sample_of(@snapshot.stored(contents, category), @size)
+}
+
 // Writes the categories in the order of their names, each from its lowest priority up. Returns how
 // many records each one has in the sample.
 pub fn Sample.write(self, add: fn([u8]) fails io.Error) -> Map<Text, Size> {
-  var sizes = Map<Text, Size>()
-  for category in @categories {
-    var merge = Merge(@snapshot.runs, category), written: Size = 0
-    while written < @size and merge.next() is some(record) {
-      Line { category, id: record.id, payload: record.payload }.write(add)
-      written += 1
-    }
-
-    if written < @size and @snapshot.manifest.category(category).threshold is not none {
-      panic("a threshold leaves at least `keep` records")
-    }
-
-    sizes[category] = written
+  // Each approved category is written once, in its turn, and no other line is.
+  claim never uses Line.write except [Sample.write_category]
+  claim before Sample.write_category(sample, category, _) {
+    identical(sample, self) and @categories.get(Sample.write_category.calls.size) == category
   }
 
+  claim if succeeds {
+    Sample.write_category.calls.size == @categories.size and Sample.write_category never failed
+  }
+
+  // The sizes are those of the samples.
+  claim every contents: Contents {
+    if succeeds and contents.match_files() {
+      every category: Text {
+        (result.get(category) else 0)
+          == if @categories.has(category) { @records(contents, category).size } else { 0 }
+      }
+    }
+  }
+
+  var sizes = Map<Text, Size>()
+  for category in @categories { sizes[category] = @write_category(category, add) }
   sizes
+}
+
+fn Sample.write_category(self, category: Str, add: fn([u8]) fails io.Error) -> Size {
+  // Each line is the sample's next record, so even a write that fails has made a correct start.
+  claim before Line.write(line, _) {
+    every contents: Contents {
+      if contents.match_files() {
+        @records(contents, category).get(Line.write.calls.size) is some(record)
+          and line.category == category
+          and line.id == record.id
+          and line.payload == record.payload
+      }
+    }
+  }
+
+  // None is left out.
+  claim if succeeds { Line.write.calls.size == result and Line.write never failed }
+  claim every contents: Contents {
+    if succeeds and contents.match_files() { result == @records(contents, category).size }
+  }
+
+  var merge = Merge(@snapshot.runs, category), written: Size = 0
+  while written < @size and merge.next() is some(record) {
+    invariant written == merge.given.size and written == Line.write.calls.size and written <= @size
+    invariant every contents: Contents {
+      if contents.match_files() {
+        merge.is_sound(contents) and written <= ranked(merge.population(contents)).size
+      }
+    }
+
+    Line { category, id: record.id, payload: record.payload }.write(add)
+    written += 1
+  }
+
+  if written < @size and @snapshot.manifest.category(category).threshold is not none {
+    panic("a threshold leaves at least `keep` records")
+  }
+
+  written
 }

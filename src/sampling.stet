@@ -43,6 +43,27 @@ pub spec fn is_sample(taken: [Record], size: Int, population: [Record]) -> Bool 
     or (taken.size < size and is_whole(taken, population))
 }
 
+// The population's different records, from the lowest up.
+pub spec fn ranked(population: [Record]) -> [Record] {
+  opaque
+
+  claim is_whole(result, population)
+
+  newest = population.last() else return []
+  earlier = ranked(population[..population.size - 1])
+  if covers(earlier, newest) { return earlier }
+  earlier.filter(record => is_below(record, newest))
+    + [newest]
+    + earlier.filter(record => is_below(newest, record))
+}
+
+pub spec fn sample_of(population: [Record], size: Int) -> [Record] {
+  claim if size >= 0 { is_sample(result, size, population) }
+
+  all = ranked(population)
+  all[..min(max(size, 0), all.size)]
+}
+
 // The lists may differ in their order, and in how often they repeat a record.
 pub spec fn has_same_records(first: [Record], second: [Record]) -> Bool {
   (every record in first { second.has(record) }) and every record in second { first.has(record) }
@@ -66,6 +87,22 @@ pub proof fn samples_are_nested(
   lowest_agree(small, large, population, min(small.size, large.size))
   if large.size < small.size { prove covers(large, small[large.size]) }
   if small.size < large.size and small.size < small_size { prove covers(small, large[small.size]) }
+}
+
+pub proof fn lowest_are_ranked_first(taken: [Record], population: [Record]) {
+  about is_lowest(taken, population), ranked(population)
+
+  require is_lowest(taken, population)
+
+  claim taken.is_prefix_of(ranked(population))
+  claim if is_whole(taken, population) { taken == ranked(population) }
+
+  all = ranked(population)
+  beyond = taken.size + all.size + 1
+  samples_are_nested(taken, taken.size, all, beyond, population, population)
+  if is_whole(taken, population) {
+    samples_are_nested(taken, beyond, all, beyond, population, population)
+  }
 }
 
 proof fn lowest_agree(first: [Record], second: [Record], population: [Record], count: Int) {

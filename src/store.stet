@@ -4,7 +4,9 @@ import file_changes
 import file_trees
 import io
 import ./blocks { Damaged }
+import ./contents { Contents }
 import ./manifest { Manifest, SampleSize }
+import ./records { Record }
 import ./runs { OpenRun, Run }
 
 pub table Problem | message: Str {
@@ -33,6 +35,11 @@ pub fn create(folder: Path, seed: u64, keep: SampleSize) {
 
 // The store as one commit left it. It takes no lock, so it can be read while an `add` goes on.
 pub type Snapshot { pub readonly manifest: Manifest, pub readonly runs: List<OpenRun> }
+  claim identical(runs.listing(@runs), @manifest.runs)
+
+pub spec fn Snapshot.stored(self, contents: Contents, category: Str) -> [Record] {
+  contents.stored(@manifest.runs, category)
+}
 
 pub fn Snapshot.open(folder: Path) -> Snapshot {
   var manifest = load_manifest(folder)
