@@ -3,6 +3,9 @@
 import bytes { Bytes }
 import crc
 import ./categories { Category }
+import ./contents { Contents }
+import ./records { Priority, Record }
+import ./retention
 import ./runs { Run }
 
 pub type SampleSize = Int where it >= 1, "must be at least 1"
@@ -38,6 +41,15 @@ pub fn Manifest.progress(self, source: Str) -> Progress { @sources.get(source) e
 // A record that's in several runs is counted in each.
 pub fn Manifest.live_records(self, category: Str) -> Int {
   @runs.sum(run => run.section(category).live.records)
+}
+
+// Whether the runs have all that they should, if these are the records that the category has had.
+pub spec fn Manifest.retains(self, contents: Contents, category: Str, arrived: [Record]) -> Bool {
+  retention.retains(contents.stored(@runs, category), arrived, @threshold(category), @keep)
+}
+
+pub spec fn Manifest.threshold(self, category: Str) -> Priority? {
+  @categories.get(category)?.threshold
 }
 
 const signature = "sampler store 1\n"

@@ -5,6 +5,7 @@ import ./lines { Line }
 import ./manifest { SampleSize }
 import ./merge { Merge }
 import ./records { Record }
+import ./retention
 import ./sampling { ranked, sample_of }
 import ./store { Snapshot }
 
@@ -27,6 +28,44 @@ pub fn approve(snapshot: Snapshot, wanted: [Text], size: SampleSize) -> Sample {
     }
   }
 
+  // The sample has just the categories that were asked for, once each and in the order of their
+  // names.
+  claim fails UnknownCategory == any name in wanted { not snapshot.manifest.categories.has(name) }
+  claim if succeeds {
+    identical(result.snapshot.manifest, snapshot.manifest)
+      and (every name: Text {
+        result.categories.has(name) == is_requested(snapshot, wanted, name)
+      })
+      and every i in 1..result.categories.size { result.categories[i - 1] < result.categories[i] }
+  }
+
+  // An approved sample is the one that a store which discarded nothing would give. No size above
+  // `keep` is approved for a category that has had more different records, threshold or not.
+  claim every contents: Contents {
+    if succeeds and contents.match_files() {
+      every name in result.categories {
+        every arrived: List<Record> {
+          if snapshot.manifest.retains(contents, name, arrived) {
+            result.records(contents, name) == sample_of(arrived, size)
+              and sample_of(arrived, size).size <= snapshot.manifest.keep
+          }
+        }
+      }
+    }
+  }
+
+  // A refusal names a requested category whose sample would have more than `keep` records.
+  claim if fails NeedsDiscarded(refusal) {
+    is_requested(snapshot, wanted, refusal.category) and every contents: Contents {
+      every arrived: List<Record> {
+        if contents.match_files()
+            and snapshot.manifest.retains(contents, refusal.category, arrived) {
+          sample_of(arrived, size).size > snapshot.manifest.keep
+        }
+      }
+    }
+  }
+
   manifest = snapshot.manifest
   for name in wanted {
     if not manifest.categories.has(name) { fail UnknownCategory { name } }
@@ -42,13 +81,32 @@ pub fn approve(snapshot: Snapshot, wanted: [Text], size: SampleSize) -> Sample {
   Sample { snapshot, categories, size }
 }
 
+spec fn is_requested(snapshot: Snapshot, wanted: [Text], name: Text) -> Bool {
+  if wanted.is_empty() { snapshot.manifest.categories.has(name) } else { wanted.has(name) }
+}
+
+spec fn is_overflowed(snapshot: Snapshot, contents: Contents, category: Str) -> Bool {
+  snapshot.manifest.threshold(category) is not none
+    or ranked(snapshot.stored(contents, category)).size > snapshot.manifest.keep
+}
+
 // Whether the category has had more than `keep` different records.
 fn has_overflowed(snapshot: Snapshot, category: Str) -> Bool {
+  claim if succeeds and snapshot.manifest.threshold(category) is not none { result }
+  claim every contents: Contents {
+    if succeeds and contents.match_files() { result == is_overflowed(snapshot, contents, category) }
+  }
+
   if snapshot.manifest.category(category).threshold is not none { return true }
 
   // Records may have come in since the last ranking.
   var merge = Merge(snapshot.runs, category)
-  for _ in 0..=snapshot.manifest.keep {
+  for count in 0..=snapshot.manifest.keep {
+    invariant merge.given.size == count
+    invariant every contents: Contents {
+      if contents.match_files() { merge.is_sound(contents) }
+    }
+
     if merge.next() is none { return false }
   }
 
