@@ -3,7 +3,7 @@
 // A proof can't know what a file will read as. So a claim about stored records is made for every
 // `Contents`, on the condition that it matches the files. That runs do read back is only tested.
 import ./records { Record }
-import ./runs { Cursor, RecordReader, Run }
+import ./runs { Cursor, EntryReader, RecordReader, Run }
 import ./sampling { is_ascending }
 
 // The records for each run number and category, with any tail that has been dropped since.
@@ -19,14 +19,19 @@ pub spec fn Contents.section(self, run_number: Size, category: Str) -> [Record] 
   if is_ascending(found) { found } else { [] }
 }
 
-// Every record that has been read so far is the one that these contents have in its place.
+// Every record and priority that has been read so far is the one that these have in its place.
 pub spec fn Contents.match_files(self) -> Bool {
-  every RecordReader.next(reader) returned record {
+  (every RecordReader.next(reader) returned record {
     record is none or record == @last_read(reader.entries.cursor)
-  }
+  })
+    and every EntryReader.next(reader) returned entry {
+      entry is none or entry?.priority == @last_read(reader.cursor)?.priority
+    }
 }
 
 pub spec fn Contents.live(self, run: Run, category: Str) -> [Record] {
+  claim is_ascending(result)
+
   @section(run.number, category).first_items(run.live_count(category))
 }
 
@@ -48,6 +53,26 @@ pub spec fn Contents.unread(self, cursor: Cursor) -> [Record] {
   live[min(cursor.at, live.size)..]
 }
 
-spec fn Contents.last_read(self, cursor: Cursor) -> Record? {
+pub spec fn Contents.last_read(self, cursor: Cursor) -> Record? {
   @section(cursor.run_number, cursor.category).get(cursor.at - 1)
+}
+
+// The same runs, with the same live records of this category.
+pub spec fn are_alike(first: [Run], second: [Run], category: Str) -> Bool {
+  first.size == second.size and every i, run in first {
+    run.number == second[i].number and run.live_count(category) == second[i].live_count(category)
+  }
+}
+
+pub proof fn alike_runs_store_the_same(
+  contents: Contents,
+  first: [Run],
+  second: [Run],
+  category: Str,
+) {
+  about contents.stored(first, category), contents.stored(second, category)
+
+  require are_alike(first, second, category)
+
+  claim contents.stored(first, category) == contents.stored(second, category)
 }

@@ -2,6 +2,7 @@
 // run.
 import ./categories { Category }
 import ./compaction
+import ./contents { Contents, are_alike }
 import ./lines { Line }
 import ./merge { Merge }
 import ./records { Priority, Record }
@@ -77,14 +78,30 @@ fn Engine.seal(edit self) {
 type Scope = those_due | all
 
 fn Engine.tighten_thresholds(edit self, scope: Scope) {
+  claim every contents: Contents {
+    if succeeds and contents.match_files() {
+      @store.manifest.can_replace(old @store.manifest, contents)
+    }
+  }
+
+  spec start = @store.manifest
   open_runs = @store.open_runs(@store.manifest.runs)
   edit manifest = @store.manifest
-  for name in manifest.categories.keys() {
+  names = manifest.categories.keys()
+  for at, name in names {
+    invariant every later in names[at..] {
+      are_alike(runs.listing(open_runs), manifest.runs, later)
+    }
+
+    invariant every contents: Contents {
+      if contents.match_files() { manifest.can_replace(start, contents) }
+    }
+
     is_due = manifest.category(name).is_due_for_ranking(manifest.live_records(name), manifest.keep)
     if is_due or scope is :all { thresholds.tighten(edit manifest, open_runs, name) }
   }
 
-  manifest.runs.retain(run => not run.sections.is_empty())
+  manifest.drop_empty_runs()
 }
 
 // Replaces these runs with one that has their live records.

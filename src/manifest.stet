@@ -7,6 +7,7 @@ import ./contents { Contents }
 import ./records { Priority, Record }
 import ./retention
 import ./runs { Run }
+import ./sampling
 
 pub type SampleSize = Int where it >= 1, "must be at least 1"
 
@@ -43,9 +44,33 @@ pub fn Manifest.live_records(self, category: Str) -> Int {
   @runs.sum(run => run.section(category).live.records)
 }
 
+pub fn Manifest.drop_empty_runs(edit self) {
+  claim every contents: Contents { @can_replace(old self, contents) }
+
+  spec start = self
+  @runs.retain(run => not run.sections.is_empty())
+  prove every contents: Contents {
+    every category: Text {
+      sampling.has_same_records(
+        contents.stored(@runs, category),
+        contents.stored(start.runs, category),
+      )
+    }
+  }
+}
+
 // Whether the runs have all that they should, if these are the records that the category has had.
 pub spec fn Manifest.retains(self, contents: Contents, category: Str, arrived: [Record]) -> Bool {
   retention.retains(contents.stored(@runs, category), arrived, @threshold(category), @keep)
+}
+
+// This manifest retains whatever the earlier one did.
+pub spec fn Manifest.can_replace(self, earlier: Manifest, contents: Contents) -> Bool {
+  @keep == earlier.keep and every category: Text {
+    every arrived: List<Record> {
+      if earlier.retains(contents, category, arrived) { @retains(contents, category, arrived) }
+    }
+  }
 }
 
 pub spec fn Manifest.threshold(self, category: Str) -> Priority? {

@@ -64,3 +64,15 @@ proof fn rank_is_a_position(priority: Priority, rank: Int, population: [Record])
     rank_is_a_position(lower.priority, rank - 1, population)
   }
 }
+
+pub proof fn rank_only_grows(priority: Priority, rank: Int, fewer: [Record], more: [Record]) {
+  require has_rank(priority, rank, fewer), every record in fewer { more.has(record) }
+  claim has_rank(priority, rank, more)
+
+  if rank > 0
+      and fewer.first_where(
+        lower => lower.priority < priority and has_rank(lower.priority, rank - 1, fewer)
+      ) is some(lower) {
+    rank_only_grows(lower.priority, rank - 1, fewer, more)
+  }
+}

@@ -74,6 +74,8 @@ pub fn Store.open(folder: Path) -> Store {
 }
 
 pub fn Store.open_runs(self, listed: [Run]) -> List<OpenRun> {
+  claim if succeeds { identical(runs.listing(result), listed) }
+
   listed.map(run => OpenRun.open(@folder, @manifest.seed, run))
 }
 

@@ -2,9 +2,13 @@
 //
 // A summary lists every priority, and not just a histogram of them, because a record that arrives
 // twice may be in two runs. Adding up histograms would count it twice, and tighten too far.
+part proofs/thresholds
+
+import ./contents { Contents, are_alike }
 import ./manifest { Manifest, SampleSize }
-import ./records { Priority }
-import ./runs { Amount, Entry, EntryReader, OpenRun }
+import ./records { Priority, Record }
+import ./retention { has_rank, is_surplus }
+import ./runs { Amount, Entry, EntryReader, OpenRun, Run }
 
 // Goes through priorities from the lowest up, and keeps the first `keep` different ones.
 type Ranking {
@@ -55,11 +59,39 @@ fn find_cut(open_runs: [OpenRun], category: Str, keep: SampleSize) -> Cut {
       and ranking.keep == keep
   }
 
+  claim every contents: Contents {
+    if succeeds and contents.match_files() {
+      result.is_right(contents, runs.listing(open_runs), category, keep)
+    }
+  }
+
+  spec listed = runs.listing(open_runs)
   var readers = open_runs.map(run => run.entries(category)), heads = Heap<Head>()
-  for source in 0..readers.size { read_head(edit heads, edit readers, source) }
+  for source in 0..readers.size {
+    invariant are_reading(readers, listed, category) and is_heap(heads.items(), is_earlier)
+    invariant every head in heads.items() { 0 <= head.source < source }
+    invariant every i in 0..source { has_passed(readers, heads.items(), i, 0) }
+    invariant every i in source..readers.size { readers[i].cursor.at == 0 }
+    invariant every contents: Contents {
+      if contents.match_files() { are_last_read(heads.items(), readers, contents) }
+    }
+
+    read_head(edit heads, edit readers, source)
+  }
 
   var ranking = Ranking { keep }, live = List.filled(open_runs.size, Amount {})
   while heads.pop(is_earlier) is some(head) {
+    invariant are_reading(readers, listed, category) and is_heap(heads.items(), is_earlier)
+    invariant have_passed(readers, heads.items(), live) and ranking.keep == keep
+    invariant every contents: Contents {
+      if contents.match_files() {
+        are_last_read(heads.items(), readers, contents)
+          and ranking.has_kept(live, contents, listed, category)
+      }
+    }
+
+    prove have_passed(readers, heads.items() + [head], live)
+    proof head_is_next(head, heads.items(), readers, live, listed, category)
     if not ranking.keeps(head.entry.priority) {
       return Cut { first_surplus: head.entry.priority, live }
     }
@@ -71,13 +103,64 @@ fn find_cut(open_runs: [OpenRun], category: Str, keep: SampleSize) -> Cut {
   Cut { first_surplus: none, live }
 }
 
+// Each run is cut just where the surplus begins, which is above `keep` different priorities.
+spec fn Cut.is_right(self, contents: Contents, listed: [Run], category: Str, keep: Int) -> Bool {
+  @live.size == listed.size
+    and (every i, run in listed {
+      is_cut_at(contents.live(run, category), @live[i].records, @first_surplus)
+    })
+    and if @first_surplus is some(surplus) {
+      has_rank(surplus, keep, contents.stored(listed, category))
+    }
+}
+
+// The surplus records are just those from position `count` on.
+spec fn is_cut_at(section: [Record], count: Int, first_surplus: Priority?) -> Bool {
+  count <= section.size
+    and every at, record in section { is_surplus(record, first_surplus) == (at >= count) }
+}
+
 // Lowers the threshold as far as is safe, and drops the tails that are at or above it. No file
 // changes. `open_runs` are the manifest's runs, in its order.
 pub fn tighten(edit manifest: Manifest, open_runs: [OpenRun], name: Str) {
   require open_runs.size == manifest.runs.size
+  proved require are_alike(runs.listing(open_runs), manifest.runs, name)
 
+  // No category loses a record that it should hold, and no threshold is tighter than is safe.
+  claim every contents: Contents {
+    if succeeds and contents.match_files() { manifest.can_replace(old manifest, contents) }
+  }
+
+  // A new threshold leaves no record at or above it.
+  claim every contents: Contents {
+    if succeeds
+        and contents.match_files()
+        and manifest.threshold(name) != (old manifest).threshold(name) {
+      every record in contents.stored(manifest.runs, name) {
+        not is_surplus(record, manifest.threshold(name))
+      }
+    }
+  }
+
+  claim every other: Text {
+    other == name or are_alike(manifest.runs, old manifest.runs, other)
+  }
+
+  spec start = manifest
   cut = find_cut(open_runs, name, manifest.keep)
   edit category = manifest.categories.get(name) else panic("only a seen category is ranked")
   category.tighten(cut.first_surplus)
   for i, edit run in manifest.runs { run.drop_tail(name, cut.live[i]) }
+
+  prove has_made_cut(manifest, start, name, cut)
+  prove every contents: Contents {
+    if contents.match_files() {
+      manifest.can_replace(start, contents)
+        and every record in contents.stored(manifest.runs, name) {
+          not is_surplus(record, cut.first_surplus)
+        }
+    }
+  } by {
+    a_right_cut_is_safe(manifest, start, name, cut, contents)
+  }
 }

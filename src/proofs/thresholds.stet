@@ -1,0 +1,153 @@
+// The terms and lemmas with which a cut is proved.
+part of thresholds
+
+spec fn are_reading(readers: [EntryReader], listed: [Run], category: Str) -> Bool {
+  readers.size == listed.size and every i, reader in readers {
+    reader.cursor.run_number == listed[i].number
+      and reader.cursor.category == category
+      and reader.cursor.end == listed[i].live_count(category)
+      and reader.cursor.at <= reader.cursor.end
+  }
+}
+
+// The first `count` entries of this source have been ranked. If it has another, that's its one
+// head.
+spec fn has_passed(readers: [EntryReader], heads: [Head], source: Int, count: Int) -> Bool {
+  cursor = readers.get(source)?.cursor else return false
+  waiting = heads.count(head => head.source == source)
+  cursor.at == count + waiting and waiting == Int(count < cursor.end)
+}
+
+spec fn have_passed(readers: [EntryReader], heads: [Head], live: [Amount]) -> Bool {
+  live.size == readers.size
+    and (every head in heads { 0 <= head.source < readers.size })
+    and every i in 0..live.size { has_passed(readers, heads, i, live[i].records) }
+}
+
+// Each head has the priority that its reader read last.
+spec fn are_last_read(heads: [Head], readers: [EntryReader], contents: Contents) -> Bool {
+  every head in heads {
+    readers.get(head.source) is some(reader)
+      and contents.last_read(reader.cursor)?.priority == head.entry.priority
+  }
+}
+
+// The ranking has counted only priorities that are stored, and nothing in `live` is above them all.
+spec fn Ranking.has_kept(
+  self,
+  live: [Amount],
+  contents: Contents,
+  listed: [Run],
+  category: Str,
+) -> Bool {
+  live.size == listed.size
+    and (if @highest is some(highest) {
+      has_rank(highest, @count - 1, contents.stored(listed, category))
+    })
+    and every i in 0..live.size {
+      every at in 0..live[i].records {
+        contents.live(listed[i], category).get(at) is some(record)
+          and @highest is some(highest)
+          and record.priority <= highest
+      }
+    }
+}
+
+// The head that was popped is its run's next record, and no run has a lower one left to rank.
+proof fn head_is_next(
+  head: Head,
+  others: [Head],
+  readers: [EntryReader],
+  live: [Amount],
+  listed: [Run],
+  category: Str,
+) {
+  require are_reading(readers, listed, category), have_passed(readers, others + [head], live)
+  require is_minimum(head, others, is_earlier)
+  claim 0 <= head.source < live.size
+    and readers[head.source].cursor.at == live[head.source].records + 1
+  claim every other in others { other.source != head.source }
+  claim every contents: Contents {
+    if are_last_read(others + [head], readers, contents) {
+      contents.live(listed[head.source], category).get(live[head.source].records) is some(record)
+        and record.priority == head.entry.priority
+        and contents.stored(listed, category).has(record)
+        and every i in 0..live.size {
+          if contents.live(listed[i], category).get(live[i].records) is some(next) {
+            next.priority >= head.entry.priority
+          }
+        }
+    }
+  }
+
+  prove every i in 0..live.size {
+    live[i].records == readers[i].cursor.end or any other in others + [head] { other.source == i }
+  }
+}
+
+spec fn is_without_surplus(kept: [Record], all: [Record], first_surplus: Priority?) -> Bool {
+  every record: Record {
+    kept.has(record) == (all.has(record) and not is_surplus(record, first_surplus))
+  }
+}
+
+proof fn cuts_drop_the_surplus(
+  contents: Contents,
+  cut: [Run],
+  whole: [Run],
+  category: Str,
+  first_surplus: Priority?,
+) {
+  require cut.size == whole.size
+  require every i, run in cut {
+    run.number == whole[i].number
+      and is_cut_at(contents.live(whole[i], category), run.live_count(category), first_surplus)
+  }
+
+  claim is_without_surplus(
+    contents.stored(cut, category),
+    contents.stored(whole, category),
+    first_surplus,
+  )
+}
+
+spec fn tighter(first: Priority?, second: Priority?) -> Priority? {
+  if first is some(a) and second is some(b) { min(a, b) } else { first else second }
+}
+
+// `now` is `was` with this cut made in one category.
+spec fn has_made_cut(now: Manifest, was: Manifest, name: Str, cut: Cut) -> Bool {
+  now.keep == was.keep
+    and now.threshold(name) == tighter(was.threshold(name), cut.first_surplus)
+    and now.runs.size == was.runs.size
+    and (every i, run in now.runs {
+      run.number == was.runs[i].number and run.live_count(name) == cut.live.get(i)?.records
+    })
+    and every other: Text {
+      other == name
+        or (are_alike(now.runs, was.runs, other) and now.threshold(other) == was.threshold(other))
+    }
+}
+
+proof fn a_right_cut_is_safe(
+  now: Manifest,
+  was: Manifest,
+  name: Str,
+  cut: Cut,
+  contents: Contents,
+) {
+  require has_made_cut(now, was, name, cut), cut.is_right(contents, was.runs, name, was.keep)
+  claim now.can_replace(was, contents)
+  claim every record in contents.stored(now.runs, name) {
+    not is_surplus(record, cut.first_surplus)
+  }
+
+  cuts_drop_the_surplus(contents, now.runs, was.runs, name, cut.first_surplus)
+  prove every arrived: List<Record> {
+    if was.retains(contents, name, arrived) { now.retains(contents, name, arrived) }
+  } by {
+    if cut.first_surplus is some(surplus) {
+      retention.rank_only_grows(surplus, was.keep, contents.stored(was.runs, name), arrived)
+    }
+  }
+}
