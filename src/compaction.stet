@@ -26,6 +26,10 @@ pub fn next_rewrite(listed: [Run]) -> List<Run> {
     every run in listed { run.written.bytes - run.live_bytes() <= run.live_bytes() }
   }
 
+  claim every run in result {
+    any other in listed { identical(run, other) }
+  }
+
   surplus = listed.filter(is_mostly_surplus)
   if not surplus.is_empty() { return surplus }
   for _, peers in listed.group_by(tier) {

@@ -3,7 +3,7 @@
 // A proof can't know what a file will read as. So a claim about stored records is made for every
 // `Contents`, on the condition that it matches the files. That runs do read back is only tested.
 import ./records { Record }
-import ./runs { Cursor, EntryReader, RecordReader, Run }
+import ./runs { Cursor, EntryReader, RecordReader, Run, Writer }
 import ./sampling { is_ascending }
 
 // The records for each run number and category, with any tail that has been dropped since.
@@ -19,13 +19,19 @@ pub spec fn Contents.section(self, run_number: Size, category: Str) -> [Record] 
   if is_ascending(found) { found } else { [] }
 }
 
-// Every record and priority that has been read so far is the one that these have in its place.
+// These have every record and priority that has been read so far in its place, and each run that
+// has been finished just as it was written.
 pub spec fn Contents.match_files(self) -> Bool {
   (every RecordReader.next(reader) returned record {
     record is none or record == @last_read(reader.entries.cursor)
   })
     and every EntryReader.next(reader) returned entry {
       entry is none or entry?.priority == @last_read(reader.cursor)?.priority
+    }
+    and every Writer.finish(writer) returned _ {
+      every category: Text {
+        @section(writer.run.number, category) == writer.written(category)
+      }
     }
 }
 

@@ -1,12 +1,16 @@
 // Takes records in. Those that are admitted wait in a batch in memory, which a save seals into a
 // run.
+part proofs/engine
+
 import ./categories { Category }
 import ./compaction
 import ./contents { Contents, are_alike }
 import ./lines { Line }
+import ./manifest { Manifest }
 import ./merge { Merge }
 import ./records { Priority, Record }
-import ./runs { Run }
+import ./runs { OpenRun, Run }
+import ./sampling { covers, ranked }
 import ./store { Store }
 import ./thresholds
 
@@ -106,16 +110,71 @@ fn Engine.tighten_thresholds(edit self, scope: Scope) {
 
 // Replaces these runs with one that has their live records.
 fn Engine.rewrite(edit self, chosen: [Run]) {
+  proved require are_among(chosen, @store.manifest.runs)
+
+  // No category loses a record that it should hold, or gains one.
+  claim every contents: Contents {
+    if succeeds and contents.match_files() {
+      @store.manifest.can_replace(old @store.manifest, contents)
+    }
+  }
+
+  spec start = @store.manifest
   open_runs = @store.open_runs(chosen)
   names = @store.manifest.category_names()
-  @store.add_run(
-    (edit writer) => for name in names {
-      var merge = Merge(open_runs, name)
-      while merge.next() is some(record) { writer.add(record) }
-      writer.end_section(name)
-    }
-  )
+  @store.add_run((edit writer) => write_merged(edit writer, open_runs, names))
+  spec merged = @store.manifest.runs[start.runs.size]
+  prove has_added(@store.manifest, start, merged)
+  prove every contents: Contents {
+    if contents.match_files() { is_merge_of(merged, chosen, start, contents) }
+  }
 
   @store.manifest.runs.retain(run => not chosen.any(replaced => replaced.number == run.number))
+  proof a_merge_is_safe(@store.manifest, start, chosen, merged)
   @store.commit()
+}
+
+fn write_merged(edit writer: runs.Writer, open_runs: [OpenRun], names: [Text]) {
+  proved require writer.added.is_empty()
+  claim if succeeds { writer.run.number == old writer.run.number }
+
+  // Each of these categories gets every live record of the runs, once.
+  claim every contents: Contents {
+    if succeeds and contents.match_files() {
+      every name: Text {
+        writer.written(name)
+          == if names.has(name) {
+            ranked(contents.stored(runs.listing(open_runs), name))
+          } else {
+            (old writer).written(name)
+          }
+      }
+    }
+  }
+
+  for name in names {
+    add_merged(edit writer, open_runs, name)
+    writer.end_section(name)
+  }
+}
+
+fn add_merged(edit writer: runs.Writer, open_runs: [OpenRun], name: Str) {
+  proved require writer.added.is_empty()
+  claim writer.run.number == old writer.run.number
+    and every other: Text { writer.written(other) == (old writer).written(other) }
+  claim every contents: Contents {
+    if succeeds and contents.match_files() {
+      writer.added == ranked(contents.stored(runs.listing(open_runs), name))
+    }
+  }
+
+  var merge = Merge(open_runs, name)
+  while merge.next() is some(record) {
+    invariant writer.added == merge.given
+    invariant every contents: Contents {
+      if contents.match_files() { merge.is_sound(contents) }
+    }
+
+    writer.add(record)
+  }
 }

@@ -59,10 +59,21 @@ pub fn Manifest.drop_empty_runs(edit self) {
   }
 }
 
-// Whether the runs have all that they should, if these are the records that the category has had.
+// Whether the manifest is as it should be, if these are the records that the category has had.
 pub spec fn Manifest.retains(self, contents: Contents, category: Str, arrived: [Record]) -> Bool {
-  retention.retains(contents.stored(@runs, category), arrived, @threshold(category), @keep)
+  @is_well_numbered()
+    and @seen(category) == arrived.size
+    and retention.retains(contents.stored(@runs, category), arrived, @threshold(category), @keep)
 }
+
+// No two runs share a number, and nor will the next one.
+pub spec fn Manifest.is_well_numbered(self) -> Bool {
+  every j, run in @runs {
+    run.number < @next_run and every i in 0..j { @runs[i].number != run.number }
+  }
+}
+
+pub spec fn Manifest.seen(self, category: Str) -> Int { @categories.get(category)?.seen else 0 }
 
 // This manifest retains whatever the earlier one did.
 pub spec fn Manifest.can_replace(self, earlier: Manifest, contents: Contents) -> Bool {

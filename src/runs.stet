@@ -42,13 +42,39 @@ fn salt(seed: u64, file_name: Str) -> u32 { crc.crc32c(0, "{seed} {file_name}") 
 pub type Writer {
   summary: blocks.Writer,
   bodies: blocks.Writer,
-  run: Run,
+  pub readonly run: Run,
   section: Amount = Amount {},
   last_priority: Priority = 0,
   encoded_entry: List<u8> = [],  // kept to save an allocation for each record
+  pub readonly added: ProofOnly<List<Record>> = proof_only([]),  // since the last section ended
+  ended: ProofOnly<List<EndedSection>> = proof_only([]),
+}
+  // The run lists as live all that was written.
+  claim @section.records == @added.size
+  claim every category: Text {
+    @run.live_count(category) == records_in(@ended, category).size
+  }
+
+spec data EndedSection { category: Text, records: List<Record> }
+
+spec fn records_in(ended: [EndedSection], category: Str) -> [Record] {
+  last = ended.last() else return []
+  if last.category == category {
+    last.records
+  } else {
+    records_in(ended[..ended.size - 1], category)
+  }
 }
 
+pub spec fn Writer.written(self, category: Str) -> [Record] { records_in(@ended, category) }
+
 pub fn Writer.create(folder: Path, seed: u64, number: Size) -> Writer {
+  claim if succeeds {
+    result.run.number == number
+      and result.added.is_empty()
+      and every category: Text { result.written(category).is_empty() }
+  }
+
   summary = summary_name(number)
   bodies = bodies_name(number)
   Writer {
@@ -78,11 +104,17 @@ pub fn Writer.add(edit self, record: Record) {
   @section.add(entry)
   @run.written.add(entry)
   @last_priority = record.priority
+  @added = proof_only(@added + [record])
 }
 
 // Makes the records since the last call into this category's section.
 pub fn Writer.end_section(edit self, category: Str) {
   require not @run.sections.has(category)
+  claim if succeeds {
+    @added.is_empty() and @run.number == old @run.number and every name: Text {
+      @written(name) == if name == category { old @added } else { (old self).written(name) }
+    }
+  }
 
   if @section.records == 0 { return }
   @run.sections[category] = Section {
@@ -92,6 +124,8 @@ pub fn Writer.end_section(edit self, category: Str) {
   }
 
   @last_priority = 0
+  @ended = proof_only(@ended + [EndedSection { category, records: @added }])
+  @added = proof_only([])
 }
 
 // The caller has to sync the folder before it relies on the run.

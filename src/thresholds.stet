@@ -148,6 +148,10 @@ pub fn tighten(edit manifest: Manifest, open_runs: [OpenRun], name: Str) {
 
   spec start = manifest
   cut = find_cut(open_runs, name, manifest.keep)
+  prove every contents: Contents {
+    if contents.match_files() { cut.is_right(contents, start.runs, name, start.keep) }
+  }
+
   edit category = manifest.categories.get(name) else panic("only a seen category is ranked")
   category.tighten(cut.first_surplus)
   for i, edit run in manifest.runs { run.drop_tail(name, cut.live[i]) }

@@ -118,6 +118,8 @@ spec fn tighter(first: Priority?, second: Priority?) -> Priority? {
 // `now` is `was` with this cut made in one category.
 spec fn has_made_cut(now: Manifest, was: Manifest, name: Str, cut: Cut) -> Bool {
   now.keep == was.keep
+    and now.next_run == was.next_run
+    and (every category: Text { now.seen(category) == was.seen(category) })
     and now.threshold(name) == tighter(was.threshold(name), cut.first_surplus)
     and now.runs.size == was.runs.size
     and (every i, run in now.runs {
