@@ -9,8 +9,9 @@ import ./lines { Line }
 import ./manifest { Manifest }
 import ./merge { Merge }
 import ./records { Priority, Record }
+import ./retention
 import ./runs { OpenRun, Run }
-import ./sampling { covers, ranked }
+import ./sampling { covers, is_whole, ranked }
 import ./store { Store }
 import ./thresholds
 
@@ -24,7 +25,33 @@ pub type Engine {
   pub readonly batch_bytes: Size = 0,
 }
 
-pub fn Engine.new(take store: Store) -> Engine { Engine { store } }
+// Like `Manifest.retains`, with the records that are still waiting in the batch.
+spec fn Engine.retains(self, contents: Contents, category: Str, arrived: [Record]) -> Bool {
+  claim if @batch.is_empty() {
+    result == @store.manifest.retains(contents, category, arrived)
+  }
+
+  manifest = @store.manifest
+  held = contents.stored(manifest.runs, category) + (@batch.get(category) else [])
+  manifest.is_well_numbered()
+    and manifest.seen(category) == arrived.size
+    and retention.retains(held, arrived, manifest.threshold(category), manifest.keep)
+}
+
+// This manifest retains by itself whatever the engine does.
+spec fn Engine.is_saved_by(self, manifest: Manifest, contents: Contents) -> Bool {
+  every category: Text {
+    every arrived: List<Record> {
+      if @retains(contents, category, arrived) { manifest.retains(contents, category, arrived) }
+    }
+  }
+}
+
+pub fn Engine.new(take store: Store) -> Engine {
+  claim identical(result.store.manifest, store.manifest) and result.batch.is_empty()
+
+  Engine { store }
+}
 
 pub fn Engine.offer(edit self, line: Line, priority: Priority) {
   claim @store.manifest.categories.get(line.category)?.seen
@@ -38,6 +65,22 @@ pub fn Engine.offer(edit self, line: Line, priority: Priority) {
       and record.payload == line.payload
   }
 
+  // The engine still has all that it should, with this record added to its category's arrivals.
+  spec offered = Record { priority, id: line.id, payload: line.payload }
+  claim every contents: Contents {
+    every name: Text {
+      every arrived: List<Record> {
+        if (old self).retains(contents, name, arrived) {
+          @retains(
+            contents,
+            name,
+            if name == line.category { arrived + [offered] } else { arrived },
+          )
+        }
+      }
+    }
+  }
+
   edit category = @store.manifest.categories.get_or_insert(line.category, Category())
   if not category.arrive(priority) { return }
 
@@ -49,12 +92,30 @@ pub fn Engine.offer(edit self, line: Line, priority: Priority) {
 // Makes all that has been offered durable, and then rewrites the runs that need it. After a
 // failure, the engine can't be used again.
 pub fn Engine.save(edit self) {
+  // Every manifest that's committed has all that it should, so a crash can fall between any two.
+  claim before Store.commit(saved) {
+    every contents: Contents {
+      if contents.match_files() { (old self).is_saved_by(saved.manifest, contents) }
+    }
+  }
+
+  // The engine goes on from just what it committed last.
+  claim if succeeds {
+    @batch.is_empty()
+      and last Store.commit(saved) returned _
+      and identical(saved.manifest, @store.manifest)
+  }
+
   if not @batch.is_empty() { @seal() }
   @tighten_thresholds(:those_due)
   @store.commit()
 
   if compaction.is_mostly_repeats(@store.manifest) { @rewrite(@store.manifest.runs) }
   loop {
+    invariant every contents: Contents {
+      if contents.match_files() { (old self).is_saved_by(@store.manifest, contents) }
+    }
+
     chosen = compaction.next_rewrite(@store.manifest.runs)
     if chosen.is_empty() { break }
     @rewrite(chosen)
@@ -63,20 +124,63 @@ pub fn Engine.save(edit self) {
 
 // Leaves one run, with only the records that a sample can need.
 pub fn Engine.compact(edit self) {
+  claim before Store.commit(saved) {
+    every contents: Contents {
+      if contents.match_files() { (old self).is_saved_by(saved.manifest, contents) }
+    }
+  }
+
   if not @batch.is_empty() { @seal() }
   @tighten_thresholds(:all)
   if not @store.manifest.runs.is_empty() { @rewrite(@store.manifest.runs) }
 }
 
 fn Engine.seal(edit self) {
+  claim @batch.is_empty()
+  claim every contents: Contents {
+    if succeeds and contents.match_files() { (old self).is_saved_by(@store.manifest, contents) }
+  }
+
+  spec start = self
   var batch = replace(edit @batch, Map())
   @batch_bytes = 0
-  @store.add_run(
-    (edit writer) => for name, edit arrivals in batch {
-      for record in records.in_run_order(replace(edit arrivals, [])) { writer.add(record) }
-      writer.end_section(name)
+  @store.add_run((edit writer) => write_batch(edit writer, edit batch))
+
+  spec sealed = @store.manifest.runs[start.store.manifest.runs.size]
+  prove every contents: Contents {
+    if contents.match_files() { is_seal_of(sealed, start.batch, contents) }
+  }
+
+  proof sealing_is_safe(@store.manifest, start, sealed)
+}
+
+// Empties each of the batch's lists as it goes.
+fn write_batch(edit writer: runs.Writer, edit batch: Map<Text, List<Record>>) {
+  proved require writer.added.is_empty() and every name: Text { writer.written(name).is_empty() }
+  claim if succeeds {
+    writer.run.number == old writer.run.number and every name: Text {
+      is_whole(writer.written(name), (old batch).get(name) else [])
     }
-  )
+  }
+
+  for name, edit arrivals in batch {
+    invariant writer.added.is_empty() and writer.run.number == old writer.run.number
+    invariant every other: Text {
+      _rest.has(other) or is_whole(writer.written(other), (old batch).get(other) else [])
+    }
+
+    add_sorted(edit writer, replace(edit arrivals, []))
+    writer.end_section(name)
+  }
+}
+
+fn add_sorted(edit writer: runs.Writer, take arrivals: List<Record>) {
+  proved require writer.added.is_empty()
+  claim writer.run.number == old writer.run.number
+    and every other: Text { writer.written(other) == (old writer).written(other) }
+  claim if succeeds { is_whole(writer.added, arrivals) }
+
+  for record in records.in_run_order(arrivals) { writer.add(record) }
 }
 
 type Scope = those_due | all

@@ -66,7 +66,10 @@ proof fn rank_is_a_position(priority: Priority, rank: Int, population: [Record])
 }
 
 pub proof fn rank_only_grows(priority: Priority, rank: Int, fewer: [Record], more: [Record]) {
+  about has_rank(priority, rank, fewer), has_rank(priority, rank, more)
+
   require has_rank(priority, rank, fewer), every record in fewer { more.has(record) }
+
   claim has_rank(priority, rank, more)
 
   if rank > 0

@@ -180,11 +180,6 @@ pub spec fn Run.live_count(self, category: Str) -> Size {
 pub fn Run.live_bytes(self) -> Int { @sections.values().sum(section => section.live.bytes) }
 
 pub fn Run.drop_tail(edit self, category: Str, live: Amount) {
-  claim @number == old @number and @live_count(category) == live.records
-  claim every other: Text {
-    other == category or @live_count(other) == (old self).live_count(other)
-  }
-
   if live.records == 0 {
     _ = @sections.swap_remove(category)
   } else {

@@ -21,6 +21,13 @@ const manifest_name = "manifest"
 // A store that has these settings already is left as it is, apart from being made durable. So this
 // can be repeated after a failure, which may have left a manifest that a power cut would undo.
 pub fn create(folder: Path, seed: u64, keep: SampleSize) {
+  // It saves the manifest that was there, or else one that's right for a stream with no records.
+  claim before save_manifest(_, saved) {
+    (any load_manifest(_) returned found { identical(saved, found) }) or every contents: Contents {
+      every category: Text { saved.retains(contents, category, []) }
+    }
+  }
+
   io.make_folders(folder)
   _lock = lock(folder)
   manifest = load_manifest(folder) catch Problem(_) {
@@ -85,6 +92,10 @@ pub fn Store.add_run<E>(edit self, fill: fn(edit runs.Writer) fails E | io.Error
   claim if succeeds { runs.Writer.finish returned _ and io.sync returned _ } except [fill]
   claim if fails { identical(@manifest, old @manifest) }
 
+  // No two runs are written under one number.
+  claim before runs.Writer.create(_, _, number) { number == old @manifest.next_run }
+  claim if succeeds { @manifest.next_run == old @manifest.next_run + 1 }
+
   number = @manifest.next_run
   run = {
     var writer = runs.Writer.create(@folder, @manifest.seed, number)
@@ -104,6 +115,9 @@ pub fn Store.add_run<E>(edit self, fill: fn(edit runs.Writer) fails E | io.Error
 
 pub fn Store.commit(self) {
   claim before io.remove(_, _) { io.save returned _ }
+  claim if succeeds {
+    any io.save(_, file, _) returned _ { file == @manifest.encode() }
+  }
 
   save_manifest(@folder, @manifest)
   @remove_runs(number => not @manifest.runs.any(run => run.number == number))

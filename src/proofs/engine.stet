@@ -20,6 +20,26 @@ spec fn has_numbered(now: Manifest, was: Manifest, run: Run) -> Bool {
     and now.next_run == was.next_run + 1
 }
 
+spec fn is_seal_of(sealed: Run, batch: Map<Text, List<Record>>, contents: Contents) -> Bool {
+  every name: Text {
+    is_whole(contents.live(sealed, name), batch.get(name) else [])
+  }
+}
+
+proof fn sealing_is_safe(now: Manifest, was: Engine, sealed: Run) {
+  require has_added(now, was.store.manifest, sealed)
+  claim every contents: Contents {
+    if is_seal_of(sealed, was.batch, contents) { was.is_saved_by(now, contents) }
+  }
+
+  prove every contents: Contents {
+    every name: Text {
+      contents.stored(now.runs, name)
+        == contents.stored(was.store.manifest.runs, name) + contents.live(sealed, name)
+    }
+  }
+}
+
 spec fn is_merge_of(merged: Run, chosen: [Run], manifest: Manifest, contents: Contents) -> Bool {
   every name: Text {
     contents.live(merged, name)
