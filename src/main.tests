@@ -131,6 +131,13 @@ test "export writes files, and can be limited to some categories" with scenarios
   })
 }
 
+test "categories come once each and in order, however they're asked for" with scenarios {
+  with_tool(() => {
+    fill_store()
+    expect output_of("export s -n 2 -c walk -c sit -c walk") == output_of("export s -n 2")
+  })
+}
+
 test "a request that needs discarded records is refused before any output" with scenarios {
   with_tool(() => {
     fill_store()
@@ -406,5 +413,38 @@ test "a file, or a folder with no runs, isn't taken for a damaged store" with sc
   with_tool(() => {
     write_file("papers/run-1.txt", "text")
     expect run_command("{command} {path}") == failure(2, "there's no store here")
+  })
+}
+
+test "an add that meets a damaged summary leaves the store as it was" with scenarios {
+  with_tool(() => {
+    fill_store()
+    _ = output_of("compact s")
+    sample = run_command("export s -n 3")
+    whole = read_file_bytes("s/run-3.summary") else panic("compact wrote run 3")
+
+    write_file("s/run-3.summary", whole.reversed())
+    expect run_command("add s", input: more_lines()) == failure(4, "s/run-3.summary is damaged")
+    write_file("s/run-3.summary", whole)
+    expect run_command("export s -n 3") == sample
+  })
+}
+
+// The first version wrote this store, with --keep 3 and --seed 7. Never make it again: it shows
+// that a change to the checksums or the layout hasn't locked anyone out of their sample.
+const first_store = embed "golden/store/"
+
+test "a store from the first version can be read, resumed and compacted" with scenarios {
+  log = lines_of("walk", ["1", "2", "3", "4"]) + lines_of("sit", ["1"])
+  with_tool(() => {
+    for (name, contents) in first_store { write_file("s/{name}", contents) }
+    expect output_of("export s -n 3") == lines_of("sit", ["1"]) + lines_of("walk", ["1", "3", "2"])
+
+    _ = output_of("add s --source log", log + lines_of("walk", ["5", "6"]))
+    _ = output_of("compact s")
+    expect run_command("export s -n 3") == CommandResult {
+      stdout: lines_of("sit", ["1"]) + lines_of("walk", ["1", "5", "3"]),
+      stderr: "category\tseen\tsampled\nsit\t1\t1\nwalk\t6\t3\n",
+    }
   })
 }

@@ -34,6 +34,25 @@ test "each category reads back as it was written" (walk: List<Record>, sit: List
   for (category, written) in sections { expect read_section(run, category) == written }
 }
 
+// The proofs take this for granted, as `Contents.match_files`. Generated records are too short to
+// need a second byte for a size, and too few to fill a block of the summary.
+test "long records and long sections read back, and the summary alone has their priorities" {
+  sizes = [0, 127, 128, 16_383, 16_384, 70_000]
+  written = List.filled_by(4000, i => Record {
+    priority: u64(i) << 52,
+    id: List.filled(sizes.get(i - 3) else 1, u8(i % 251)),
+    payload: List.filled(sizes.get(i) else 2, u8(i % 241)),
+  })
+
+  run = write_run(1, [("sit", three_records()), ("walk", written)])
+  expect read_section(run, "walk") == written
+
+  open_run = OpenRun.open(".", seed, run)
+  var reader = open_run.entries("walk"), priorities = List<Priority>()
+  while reader.next() is some(entry) { priorities.push(entry.priority) }
+  expect priorities == written.map(record => record.priority)
+}
+
 fn three_records() -> List<Record> {
   List.filled_by(3, i => Record { priority: u64(i), id: [u8(i)], payload: [1, 2] })
 }
