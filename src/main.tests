@@ -448,3 +448,18 @@ test "a store from the first version can be read, resumed and compacted" with sc
     }
   })
 }
+
+test "a run from a store with the same settings isn't taken for this one's" with scenarios {
+  files: List<Text> = ["run-1.bodies", "run-1.summary"]
+  with_tool(() => {
+    for folder in ["s", "t"] {
+      _ = output_of("init {folder} --keep 3")
+      _ = output_of("add {folder}", "walk\t1\tfrom {folder}\n")
+    }
+
+    for file in files {
+      write_file("s/{file}", read_file_bytes("t/{file}") else panic("add wrote run 1"))
+      expect run_command("export s -n 1") == failure(4, "s/{file} is damaged")
+    }
+  })
+}

@@ -25,7 +25,12 @@ pub fn Amount.add(edit self, entry: Entry) {
 pub data Section { summary: Extent, bodies: Extent, live: Amount }
 
 // `written` includes the tails that have been dropped since.
-pub data Run { number: Size, written: Amount = Amount {}, sections: Map<Text, Section> = Map() }
+pub data Run {
+  number: Size,
+  written: Amount = Amount {},
+  sections: Map<Text, Section> = Map(),
+  stamp: u32 = 0,  // random, so that another store's run of this number fails its checksums
+}
 
 pub fn summary_name(number: Size) -> Text { "run-{number}.summary" }
 pub fn bodies_name(number: Size) -> Text { "run-{number}.bodies" }
@@ -37,7 +42,7 @@ pub fn number_in(file_name: Str) -> Size? {
   if file_name == summary_name(number) or file_name == bodies_name(number) { number } else { none }
 }
 
-fn salt(seed: u64, file_name: Str) -> u32 { crc.crc32c(0, "{seed} {file_name}") }
+fn salt(seed: u64, run: Run, file_name: Str) -> u32 { crc.crc32c(run.stamp, "{seed} {file_name}") }
 
 pub type Writer {
   summary: blocks.Writer,
@@ -75,12 +80,13 @@ pub fn Writer.create(folder: Path, seed: u64, number: Size) -> Writer {
       and every category: Text { result.written(category).is_empty() }
   }
 
+  run = Run { number, stamp: u32(Random.below(1 << 32)) }
   summary = summary_name(number)
   bodies = bodies_name(number)
   Writer {
-    summary: blocks.Writer.create("{folder}/{summary}", salt(seed, summary)),
-    bodies: blocks.Writer.create("{folder}/{bodies}", salt(seed, bodies)),
-    run: Run { number },
+    summary: blocks.Writer.create("{folder}/{summary}", salt(seed, run, summary)),
+    bodies: blocks.Writer.create("{folder}/{bodies}", salt(seed, run, bodies)),
+    run,
   }
 }
 
@@ -155,9 +161,9 @@ pub fn OpenRun.open(folder: Path, seed: u64, run: Run) -> OpenRun {
   OpenRun {
     run,
     summary: open_listed("{folder}/{summary}"),
-    summary_salt: salt(seed, summary),
+    summary_salt: salt(seed, run, summary),
     bodies: open_listed("{folder}/{bodies}"),
-    bodies_salt: salt(seed, bodies),
+    bodies_salt: salt(seed, run, bodies),
   }
 }
 
