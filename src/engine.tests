@@ -1,3 +1,4 @@
+import file_changes
 import io
 import random
 import system { FakeDisk }
@@ -149,4 +150,29 @@ test "a store can be opened when a killed writer's run has filled the disk" {
   Fs.free_bytes = 0
   _ = Store.open("s")
   expect io.list_names("s") == ["manifest"]
+}
+
+test "opening a store removes the temporary file of a save that was killed" {
+  _ = new_engine(keep: 5)
+  _ = file_changes.create_temp("s")
+  expect io.list_names("s").size == 2
+  _ = Store.open("s")
+  expect io.list_names("s") == ["manifest"]
+}
+
+// A power cut could still bring back the manifest that lists it.
+test "a replaced run that a crash left stays until the manifest is durable" {
+  {
+    var engine = new_engine(keep: 5)
+    engine.offer(Line { category: "walk", id: "1", payload: "x" }, 1)
+    engine.compact()
+  }
+
+  io.save_new("s/run-1.bodies", "left")
+  Fs.failing_syncs = 1
+  expect Store.open("s") fails io.Error { .. }
+  expect io.exists("s/run-1.bodies")
+
+  _ = Store.open("s")
+  expect not io.exists("s/run-1.bodies")
 }

@@ -34,6 +34,10 @@ pub fn add_all(
   options: Options,
   signals: SignalQueue,
 ) -> Outcome {
+  // However the stream stops, even by a failed read, what was taken from it is then saved.
+  claim after Feed.take_stream(_, _, _) returned _ { Engine.save called }
+  claim if succeeds { Engine.save returned _ and Engine.save never failed }
+
   taken_before = options.source.map(name => engine.store.manifest.progress(name)) else Progress {}
   var feed = Feed { engine, options, taken_before }
   read_failure = feed.take_stream(edit input, signals)
@@ -44,6 +48,9 @@ pub fn add_all(
 
 // A failure to read is returned, since the lines before it can still be saved.
 fn Feed.take_stream(edit self, edit input: io.Reader, signals: SignalQueue) -> io.Error? {
+  // A last line with no line feed is only taken after one more look has found no signal.
+  claim before Feed.take_end(_, _) { last SignalQueue.next(_, wait) returned none and wait == 0s }
+
   loop {
     partial_size = input.buffered().size
     patience = @time_until_save()

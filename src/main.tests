@@ -283,6 +283,37 @@ test "a signal saves the whole lines that have been read" with scenarios {
   })
 }
 
+test "a line that's cut short isn't added when the input ends along with a signal" with scenarios {
+  with_tool(() => {
+    _ = output_of("init s --keep 3")
+    adding = start_command("add s")
+    adding.type_text("a\t1\tx\na\t2\tha")
+    wait(1s)
+    exit_code = simulate(only: [], () => {
+      adding.close_input()
+      adding.signal(:int)
+      adding.wait_for_exit(1m)
+    })
+
+    expect exit_code == 130
+    expect output_of("export s -n 3") == "a\t1\tx\n"
+  })
+}
+
+test "a signal among a source's earlier lines doesn't set its progress back" with scenarios {
+  with_tool(() => {
+    _ = output_of("init s --keep 3")
+    _ = output_of("add s --source log", "a\t1\tx\na\t2\tx\n")
+    stats = output_of("stats s")
+    adding = start_command("add s --source log")
+    adding.type_text("a\t1\tx\n")
+    wait(1s)
+    adding.signal(:int)
+    expect adding.wait_for_exit(1s) == 130
+    expect output_of("stats s") == stats
+  })
+}
+
 test "a named source's lines are counted once, however often it's added" with scenarios {
   with_tool(() => {
     _ = output_of("init s --keep 3")
