@@ -25,7 +25,8 @@ $sampler stats tmp/lab
 | `stats STORE` | Prints the settings, and each category's count, stored records and threshold |
 
 It exits with 1 if `add` skipped a line, 2 for a wrong command or a failed read or write, 3 for a
-refused export, and 4 for a damaged store. [NOTES.md](NOTES.md) has the finer rules.
+refused export, and 4 for a damaged store. An export that can't write `--counts` leaves its `--out`
+file as it was. [NOTES.md](NOTES.md) has the finer rules.
 
 ## How it works
 1. A record below its category's threshold waits in memory, and is then sealed into a sorted *run*
@@ -40,25 +41,43 @@ memory, and exporting all of it took 3 s and 13 MB. Memory does grow with the lo
 the number of categories: 100,000 of them took 350 MB.
 
 ## How sure it is
-**Proved**
-- Every record given to the engine adds one to its category's count, and joins the batch unless
-  it's at or above the threshold.
-- Sorting a batch loses no record and invents none, and leaves the one copy of each that counts.
-- Counting and tightening never loosen a threshold. A new one is only found at a priority that has
-  `keep` different ones below it among those ranked. Reading those from the summaries, and cutting
-  the tails, are only tested.
-- A size up to `keep` is never refused as needing discarded records, and a larger one is never
-  granted for a category that has a threshold. A refused export writes no sample and no counts.
+**Proved, provided that a run reads back as it was written**
+
+src/sampling.stet defines a sample, src/retention.stet says what a store has to hold, and
+src/contents.stet states the proviso.
+- A store holds what it should: a count of every record that its engine was given, every such record
+  below its category's threshold, and none that it wasn't given. A threshold always has `keep`
+  different priorities below it. This is true of a new store, and stays true of every manifest that
+  the engine commits, through sealing, cutting tails and rewriting runs.
+- From such a store, an export writes exactly the lowest-priority records of all that arrived, in order
+  and once each, for just the categories that were asked for.
+- Such a store refuses a request when, and only when, a requested category's sample would have more
+  than `keep` records, whether or not it has a threshold yet. An unknown category or a failed read
+  ends the export first, with its own error.
+- Of the same records in any arrival order, a smaller sample is the start of a larger one, and two of
+  one size are equal.
+- A new threshold leaves no live record at or above it.
+
+**Proved outright**
+- Counting and tightening never loosen a threshold. A size up to `keep` is never refused as needing
+  discarded records, and a refused export writes no sample and no counts.
 - A new run is only listed after its writer has finished and the folder has been synced, and a
   commit removes nothing until it has saved the manifest.
+- When its input ends, can't be read or is stopped by a signal, `add` tries to save what it took.
 - The compactor only says that it's finished when no run is more than half surplus.
 
-**Only tested**
-- That a sample, from end to end, is exactly the lowest priorities, with the smaller inside the
-  larger, and that counts and refusals are exact. These are compared with a model on generated
-  histories with repeats and ties, and the built program with a Python reference (test/kills.py).
-- Kills, power cuts and disk failures at each file operation, resuming a source, commands that
-  overlap, damaged files, and the size of the store. Memory was measured by hand.
+**Where the proofs stop.** Each is about one step, and they begin at a record with its priority and
+end at the fields of a line. They don't say that a command finishes, or never panics. So these are
+**only tested:**
+- That runs and manifests read back, including a store from the first version, and that damage is noticed.
+- The commands, which join the steps: reading options and lines, working out priorities, resuming a
+  source, and printing lines and counts. Samples, counts and refusals are compared with a model on
+  generated histories with repeats and ties, and the built program with a Python reference (test/kills.py).
+- Kills, power cuts and disk failures at each file operation, commands that overlap, which files a
+  commit removes, and what a failed export leaves.
+- That the files stay near the size of the sample, and that `add`, `export` and `compact` need at most
+  8 MB more memory for a sample that's 16 times as large (test/memory.py, which can't see below about 14 MB).
 
 **Checked as it runs:** the checksum of every block and manifest that's read, the order of
-priorities in each run and each ranking, and that a category with a threshold fills its sample.
+priorities in each run that's written and each ranking, and that a category with a threshold fills
+its sample.

@@ -28,9 +28,9 @@ pub fn approve(snapshot: Snapshot, wanted: [Text], size: SampleSize) -> Sample {
     }
   }
 
-  // The sample has just the categories that were asked for, once each and in the order of their
-  // names.
   claim fails UnknownCategory == any name in wanted { not snapshot.manifest.categories.has(name) }
+
+  // The sample has just the categories that were asked for, once each and sorted by name.
   claim if succeeds {
     identical(result.snapshot.manifest, snapshot.manifest)
       and (every name: Text {
