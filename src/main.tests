@@ -494,3 +494,20 @@ test "a run from a store with the same settings isn't taken for this one's" with
     }
   })
 }
+
+// A copy that was made during an add can look like this, and so can a store that was half restored.
+test "a manifest whose runs are gone doesn't cost the store the runs that it has" with scenarios {
+  command = each("add s", "compact s")
+  with_tool(() => {
+    fill_store()
+    earlier = read_file_bytes("s/manifest") else panic("a store has a manifest")
+    _ = output_of("compact s")
+    latest = read_file_bytes("s/manifest") else panic("a store has a manifest")
+    sample = run_command("export s -n 3")
+
+    write_file("s/manifest", earlier)
+    expect run_command(command).exit_code == 4
+    write_file("s/manifest", latest)
+    expect run_command("export s -n 3") == sample
+  })
+}
