@@ -1,4 +1,5 @@
 // These tests run the real main on a simulated machine.
+import io
 import unix { SignalKind }
 import server/scenarios {
   CommandResult, check_all_or_nothing, check_concurrent, main_host, read_file, read_file_bytes,
@@ -509,5 +510,40 @@ test "a manifest whose runs are gone doesn't cost the store the runs that it has
     expect run_command(command).exit_code == 4
     write_file("s/manifest", latest)
     expect run_command("export s -n 3") == sample
+  })
+}
+
+fn files_in(folder: Str) -> List<(Text, List<u8>)> {
+  main_host().run_function(() => {
+    io.list_names("./{folder}").map(name => (name, io.read("./{folder}/{name}"))) catch e {
+      panic("{e}")
+    }
+  })
+}
+
+// Makes a store in which runs are added, cut and replaced, and returns each manifest that it had.
+fn manifests_of_new_store(folder: Str) -> List<List<u8>> {
+  _ = output_of("init {folder} --keep 3")
+  List.filled_by(6, step => {
+    _ = output_of("add {folder}", lines_of("walk", ["{step + 1}"]))
+    if step == 2 { _ = output_of("compact {folder}") }
+    read_file_bytes("{folder}/manifest") else panic("a store has a manifest")
+  })
+}
+
+test "no command changes a store whose runs aren't those of its manifest" with scenarios {
+  (owner, step) = (each("s", "t"), each(0..6))
+  with_tool(() => {
+    own = manifests_of_new_store("s")
+    manifests = if owner == "s" { own } else { manifests_of_new_store(owner) }
+    write_file("s/manifest", manifests[step])
+    files = files_in("s")
+
+    // The manifests since the compaction only list runs that are still there.
+    exit_code = if owner == "s" and step >= 2 { 0 } else { 4 }
+    for command in ["export s -n 3", "add s", "compact s"] {
+      expect run_command(command).exit_code == exit_code
+      if exit_code == 4 { expect files_in("s") == files }
+    }
   })
 }
