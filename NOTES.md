@@ -43,6 +43,8 @@
   start by then, so check the exit code. `--out` is written whole or not at all, and not in the store.
 - A folder that has a run's file but no manifest is a damaged store, even to `init`, and no command
   changes it. One that has neither isn't a store.
+- `add` and `compact` change nothing if a run that the manifest lists is missing or another store's.
+  `init` and `stats` read only the manifest, so they don't notice.
 - A run's file that comes from another store counts as damage. The exception is between two runs that
   the first version wrote, with one seed and number. `compact` replaces such runs.
 - `stored` in `stats` can be above `--keep`, since it includes repeats and records not yet ranked.

@@ -539,8 +539,8 @@ test "no command changes a store whose runs aren't those of its manifest" with s
     write_file("s/manifest", manifests[step])
     files = files_in("s")
 
-    // The manifests since the compaction only list runs that are still there.
-    exit_code = if owner == "s" and step >= 2 { 0 } else { 4 }
+    // The compacted run lasts to the end, so step 2's manifest is a sound, earlier store.
+    exit_code = if owner == "s" and step is 2 | 5 { 0 } else { 4 }
     for command in ["export s -n 3", "add s", "compact s"] {
       expect run_command(command).exit_code == exit_code
       if exit_code == 4 { expect files_in("s") == files }

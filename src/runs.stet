@@ -220,6 +220,14 @@ pub fn EntryReader.next(edit self) -> Entry? {
   Entry { priority: @summary.le64(), id_size: @summary.size(), payload_size: @summary.size() }
 }
 
+// Fails unless the summary is this run's. Any one block will do, since each checksum has the stamp.
+pub fn OpenRun.check_stamp(self) {
+  for category, _ in @run.sections {
+    var reader = @entries(category)
+    if reader.next() is not none { return }
+  }
+}
+
 // Reads a section's live records.
 pub type RecordReader { pub readonly entries: EntryReader, bodies: blocks.Reader }
 

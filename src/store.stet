@@ -72,6 +72,9 @@ pub fn Store.open(folder: Path) -> Store {
   held = lock(folder)
   opened = Store { manifest: load_manifest(folder), folder, lock: held }
 
+  // If the manifest is stale or another store's, the runs that it doesn't list may be the sample.
+  for open_run in opened.open_runs(opened.manifest.runs) { open_run.check_stamp() }
+
   // What a crash left half written goes first, since it may have filled the disk. The runs that the
   // last writer replaced go after a new commit, since its own may not have become durable.
   _ = file_changes.remove_temps(folder)
