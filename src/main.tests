@@ -202,6 +202,17 @@ test "counts that share a stream with the sample come after it" with scenarios {
   })
 }
 
+test "the counts on standard error name a category just as the sample does" with scenarios {
+  with_tool(() => {
+    _ = output_of("init s --keep 3")
+    _ = output_of("add s", "walk\r\t1\tx\n")
+    expect run_command("export s -n 1") == CommandResult {
+      stdout: "walk\r\t1\tx\n",
+      stderr: "category\tseen\tsampled\nwalk\r\t1\t1\n",
+    }
+  })
+}
+
 test "once there's a threshold, a record above it is counted and not stored" with scenarios {
   with_tool(() => {
     _ = output_of("init s --keep 3")

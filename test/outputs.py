@@ -1,0 +1,32 @@
+#!/usr/bin/env python3
+"""Sends the exports of the built program, $PROGRAM, to places that a simulated machine lacks."""
+import os
+import subprocess
+import tempfile
+from pathlib import Path
+
+PROGRAM = os.environ["PROGRAM"]
+TOP = os.getcwd()
+SAMPLE = "walk\t1\t" + "x" * 5000 + "\n"
+COUNTS = "category\tseen\tsampled\nwalk\t1\t1\n"
+EARLIER = "earlier\n"
+
+
+def export(words):
+    """Exports a new store in a new folder, where the files a and b exist. `words` go to a shell."""
+    os.chdir(tempfile.mkdtemp(dir=TOP))
+    subprocess.run([PROGRAM, "init", "store", "--keep", "1"], check=True)
+    subprocess.run([PROGRAM, "add", "store"], input=SAMPLE, text=True, check=True)
+    for name in "a", "b":
+        Path(name).write_text(EARLIER)
+    command = f'"$PROGRAM" export store --size 1 {words}'
+    return subprocess.run(command, shell=True, capture_output=True, text=True)
+
+
+def read(name):
+    return Path(name).read_text()
+
+
+# Counts that can't be printed fail the export.
+assert export("--out a 2>&-").returncode == 2
+assert read("a") == EARLIER
