@@ -4,6 +4,7 @@ import io
 import settings
 import sockets
 import system
+import unix { Stderr }
 import ./blocks { Damaged }
 import ./engine { Engine }
 import ./feed
@@ -107,7 +108,11 @@ fn add(folder: Path, file: Path?, options: Add) -> Exit {
 fn export(folder: Path, options: Export) {
   // A refused request writes nothing.
   claim before io.save_or_print(_, _) { samples.approve returned _ }
+  claim before Stderr.write(_) { samples.approve returned _ }
   claim never uses files except [files.read, io.save_or_print]
+
+  // It doesn't succeed unless standard error took any counts that were meant for it.
+  claim if succeeds and options.counts is none { Stderr.write returned :done }
 
   out = options.out?.path()
   counts = options.counts?.path()
