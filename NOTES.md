@@ -21,7 +21,7 @@
 5. A crash, a full disk or a second command never loses what was saved, or leaves half a save.
 6. A damaged file is reported, and never passed off as a sample.
 7. Memory doesn't grow with the sample, and the files don't grow with the stream.
-8. An export never replaces its `--out` file until its `--counts` have been written.
+8. An export never replaces its `--out` file until its counts have been written.
 
 ## Other rules
 - A store's `--keep` and `--seed` never change. `init` with the same ones succeeds and changes nothing.

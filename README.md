@@ -25,7 +25,7 @@ $sampler stats tmp/lab
 | `stats STORE` | Prints the settings, and each category's count, stored records and threshold |
 
 It exits with 1 if `add` skipped a line, 2 for a wrong command or a failed read or write, 3 for a
-refused export, and 4 for a damaged store. An export that can't write `--counts` leaves its `--out`
+refused export, and 4 for a damaged store. An export that can't write its counts leaves its `--out`
 file as it was. [NOTES.md](NOTES.md) has the finer rules.
 
 ## How it works

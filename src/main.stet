@@ -123,7 +123,7 @@ fn export(folder: Path, options: Export) {
 
   // A saved sample only takes its name when the closure returns, so it's never there without its
   // counts. A stream has to end first, since its reader may not turn to the counts until then.
-  are_counts_first = counts is not none and is_saved_whole(out)
+  are_counts_first = is_saved_whole(out)
   var table_text = ""
   io.save_or_print(out, add_bytes => {
     table_text = reports.counts(snapshot.manifest, sample.write(add_bytes))
@@ -140,8 +140,11 @@ fn is_saved_whole(output: Path?) -> Bool {
 }
 
 fn write_counts(counts: Path?, table_text: Str) {
-  if counts is none { return io.print_error(table_text.trim_end()) }
-  io.save_or_print(counts, add_bytes => add_bytes(table_text))
+  if counts is not none {
+    io.save_or_print(counts, add_bytes => add_bytes(table_text))
+  } else if Stderr.write(table_text) is :failed(reason) {
+    fail io.Error { path: "standard error", reason }
+  }
 }
 
 fn check_outputs(folder: Path, out: Path?, counts: Path?) {
