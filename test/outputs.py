@@ -19,6 +19,9 @@ def export(words):
     subprocess.run([PROGRAM, "add", "store"], input=SAMPLE, text=True, check=True)
     for name in "a", "b":
         Path(name).write_text(EARLIER)
+    for name in "a", "b", "new":
+        os.symlink(name, f"to-{name}")
+    os.symlink("store/run-2.bodies", "to-store")
     command = f'"$PROGRAM" export store --size 1 {words}'
     return subprocess.run(command, shell=True, capture_output=True, text=True)
 
@@ -30,3 +33,8 @@ def read(name):
 # Counts that can't be printed fail the export.
 assert export("--out a 2>&-").returncode == 2
 assert read("a") == EARLIER
+
+# Neither a redirection nor a link to a new file gets an output onto the other, or into the store.
+assert export("--counts a >> a").returncode == 2
+assert export("--out to-new --counts new").returncode == 2
+assert export("--out to-store").returncode == 2
