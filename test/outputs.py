@@ -3,6 +3,7 @@
 import os
 import subprocess
 import tempfile
+from itertools import product
 from pathlib import Path
 
 PROGRAM = os.environ["PROGRAM"]
@@ -38,3 +39,27 @@ assert read("a") == EARLIER
 assert export("--counts a >> a").returncode == 2
 assert export("--out to-new --counts new").returncode == 2
 assert export("--out to-store").returncode == 2
+
+
+def routes(option, stream, name):
+    """Every way to send an output, whose own descriptor is `stream`, to the file `name`."""
+    return [
+        f"{option} {name}",
+        f"{option} to-{name}",
+        f"{stream}>> {name}",
+        f"{option} /dev/fd/{stream} {stream}>> {name}",
+    ]
+
+
+# However they get there, both outputs arrive whole, or else they share a file and neither is written.
+for sample_file, counts_file in product(["a", "b", "new"], repeat=2):
+    for words in product(routes("--out", 1, sample_file), routes("--counts", 2, counts_file)):
+        exit_code = export(" ".join(words)).returncode
+        if sample_file != counts_file:
+            assert exit_code == 0, words
+            assert read(sample_file).endswith(SAMPLE) and read(counts_file).endswith(COUNTS), words
+        elif exit_code == 0:
+            assert read(sample_file).endswith(SAMPLE + COUNTS), words
+        else:
+            assert exit_code == 2, words
+            assert not Path(sample_file).exists() or "walk" not in read(sample_file), words
