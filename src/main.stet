@@ -9,6 +9,7 @@ import ./blocks { Damaged }
 import ./engine { Engine }
 import ./feed
 import ./manifest { SampleSize }
+import ./outputs
 import ./reports
 import ./samples
 import ./store { Snapshot, Store }
@@ -76,11 +77,6 @@ Export is cli.Cli {
   counts as "--counts FILE"
 }
 
-table Misuse      | message: Str {
-  output_in_store | "an output can't be inside the store"
-  same_outputs    | "--out and --counts are the same file"
-}
-
 table Exit  | code: u8 {
   done      | 0
   bad_lines | 1
@@ -116,14 +112,14 @@ fn export(folder: Path, options: Export) {
 
   out = options.out?.path()
   counts = options.counts?.path()
-  check_outputs(folder, out, counts)
+  outputs.check(folder, out, counts)
 
   snapshot = Snapshot.open(folder)
   sample = samples.approve(snapshot, options.category, options.size)
 
   // A saved sample only takes its name when the closure returns, so it's never there without its
   // counts. A stream has to end first, since its reader may not turn to the counts until then.
-  are_counts_first = is_saved_whole(out)
+  are_counts_first = outputs.saved_file(out) is not none
   var table_text = ""
   io.save_or_print(out, add_bytes => {
     table_text = reports.counts(snapshot.manifest, sample.write(add_bytes))
@@ -133,28 +129,11 @@ fn export(folder: Path, options: Export) {
   if not are_counts_first { write_counts(counts, table_text) }
 }
 
-// Whether this output is a regular file or will be one, and not a pipe or a device.
-fn is_saved_whole(output: Path?) -> Bool {
-  path = output else return false
-  io.stat(path)?.kind is none | some(:file)
-}
-
 fn write_counts(counts: Path?, table_text: Str) {
   if counts is not none {
     io.save_or_print(counts, add_bytes => add_bytes(table_text))
   } else if Stderr.write(table_text) is :failed(reason) {
     fail io.Error { path: "standard error", reason }
-  }
-}
-
-fn check_outputs(folder: Path, out: Path?, counts: Path?) {
-  for output in [out, counts] {
-    if output is some(path) and io.is_within(path, folder) { fail Misuse.output_in_store }
-  }
-
-  // Unlike `is_same_file`, this also compares files that don't exist yet.
-  if out is some(first) and counts is some(second) and io.is_within(first, second) {
-    fail Misuse.same_outputs
   }
 }
 
@@ -189,7 +168,7 @@ fn main() -> u8 {
   run(command).code catch e {
     match e {
       store.Problem(problem) => report(:failed, problem.message)
-      Misuse(misuse) => report(:failed, misuse.message)
+      outputs.Misuse(misuse) => report(:failed, misuse.message)
       feed.SourceChanged(changed) => {
         taken = changed.lines.with_noun("line", "lines")
         report(:failed, "the input doesn't begin with the {taken} that this source had before")

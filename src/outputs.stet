@@ -1,0 +1,42 @@
+// Finds out where an export's outputs lead, and refuses those that would overwrite what's needed.
+import file_details
+import io
+
+pub table Misuse  | message: Str {
+  output_in_store | "an output can't be inside the store"
+  same_outputs    | "--out and --counts are the same file"
+  replaces_stdout | "--counts would replace the file that the sample is sent to"
+  replaces_stderr | "--out would replace the file that the counts are sent to"
+}
+
+// The file that saving this output makes or replaces, past any links. It's none for an output
+// that's written as it comes: a standard stream, a pipe or a device.
+pub fn saved_file(output: Path?) -> Path? {
+  // A link to a standard stream is denied here. Any other that is will fail when it's written.
+  path = file_details.resolve_link(try output) catch io.Error { reason: :denied, .. } {
+    return none
+  }
+
+  if io.stat_no_follow(path)?.kind is none | some(:file) { path } else { none }
+}
+
+pub fn check(store: Path, out: Path?, counts: Path?) {
+  (sample_file, counts_file) = (saved_file(out), saved_file(counts))
+  (sample_path, counts_path) = (sample_file else out, counts_file else counts)
+  for output in [sample_path, counts_path] {
+    if output is some(path) and io.is_within(path, store) { fail Misuse.output_in_store }
+  }
+
+  // Unlike `is_same_file`, this also compares files that don't exist yet.
+  if sample_path is some(first) and counts_path is some(second) and io.is_within(first, second) {
+    fail Misuse.same_outputs
+  }
+
+  if out is none and counts_file is some(file) and io.is_same_file(file, "/dev/stdout") {
+    fail Misuse.replaces_stdout
+  }
+
+  if counts is none and sample_file is some(file) and io.is_same_file(file, "/dev/stderr") {
+    fail Misuse.replaces_stderr
+  }
+}
