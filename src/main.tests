@@ -177,6 +177,16 @@ test "an export that can't write one of its files leaves the other as it was" wi
   })
 }
 
+test "an export with no room for its sample leaves the counts as they were" with scenarios {
+  with_tool(() => {
+    fill_store()
+    for file in ["out", "counts"] { write_file(file, "earlier") }
+    main_host().edit_disk(disk => disk.max_file_size = 50)  // The counts would fit.
+    expect run_command("export s -n 3 -o out --counts counts") == failure(2, "out: it's too large")
+    expect read_file("out") == "earlier" and read_file("counts") == "earlier"
+  })
+}
+
 test "whatever fails in an export, each file is whole and a new sample has its counts"
     with scenarios {
   sample = lines_of("sit", ["1"]) + lines_of("walk", by_priority[..2])
