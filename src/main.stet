@@ -1,5 +1,6 @@
 // The command line of sampler, and its messages and exit codes.
 import cli
+import file_changes
 import io
 import settings
 import sockets
@@ -106,6 +107,11 @@ fn export(folder: Path, options: Export) {
   claim before io.save_or_print(_, _) { samples.approve returned _ }
   claim before Stderr.write(_) { samples.approve returned _ }
   claim never uses files except [files.read, io.save_or_print]
+
+  // There are no counts until all of the sample is on disk, or has been sent.
+  claim before write_counts(_, _) {
+    file_changes.Writer.sync returned _ or io.save_or_print returned _
+  }
 
   // It doesn't succeed unless standard error took any counts that were meant for it.
   claim if succeeds and options.counts is none { Stderr.write returned :done }
