@@ -9,8 +9,10 @@
 - **When is a record discarded?** Here, as soon as its category has `--keep` records with lower
   priorities, even if its bytes are still on disk. So a refusal doesn't depend on merge history.
 - **What does a failed export leave of `--out` and `--counts`?** Two files can't be replaced in one
-  step. Here each is whole, and `--out` is replaced last (rule 8). So a failure or a kill in those last
-  steps can leave new counts beside the old sample. A sample that goes to a pipe comes before its counts.
+  step. Here each is whole, and `--out` is replaced last (rule 8). Both are on disk by then, but a kill,
+  a power cut or a failed rename between the two can leave new counts beside the old sample. Exporting
+  again mends that. The alternative is one file, or a new folder, for both. A sample that goes to a pipe
+  comes before its counts.
 
 ## Rules that must always hold
 1. A category's sample is exactly its lowest-priority records, whatever order they came in and

@@ -1,6 +1,6 @@
 // The command line of sampler, and its messages and exit codes.
 import cli
-import file_changes
+import file_changes { Writer, save_by_writer }
 import io
 import settings
 import sockets
@@ -105,13 +105,18 @@ fn add(folder: Path, file: Path?, options: Add) -> Exit {
 fn export(folder: Path, options: Export) {
   // A refused request writes nothing.
   claim before io.save_or_print(_, _) { samples.approve returned _ }
+  claim before save_by_writer(_, _, _) { samples.approve returned _ }
   claim before Stderr.write(_) { samples.approve returned _ }
-  claim never uses files except [files.read, io.save_or_print]
+  claim never uses files except [
+    files.read,
+    io.save_or_print,
+    save_by_writer,
+    Writer.add,
+    Writer.sync,
+  ]
 
   // There are no counts until all of the sample is on disk, or has been sent.
-  claim before write_counts(_, _) {
-    file_changes.Writer.sync returned _ or io.save_or_print returned _
-  }
+  claim before write_counts(_, _) { Writer.sync returned _ or io.save_or_print returned _ }
 
   // It doesn't succeed unless standard error took any counts that were meant for it.
   claim if succeeds and options.counts is none { Stderr.write returned :done }
@@ -125,14 +130,17 @@ fn export(folder: Path, options: Export) {
 
   // A saved sample only takes its name when the closure returns, so it's never there without its
   // counts. A stream has to end first, since its reader may not turn to the counts until then.
-  are_counts_first = outputs.saved_file(out) is not none
-  var table_text = ""
-  io.save_or_print(out, add_bytes => {
-    table_text = reports.counts(snapshot.manifest, sample.write(add_bytes))
-    if are_counts_first { write_counts(counts, table_text) }
-  })
-
-  if not are_counts_first { write_counts(counts, table_text) }
+  if out is some(path) and outputs.saved_file(out) is not none {
+    save_by_writer(path, (edit writer) => {
+      sizes = sample.write(piece => writer.add(piece))
+      writer.sync()
+      write_counts(counts, reports.counts(snapshot.manifest, sizes))
+    })
+  } else {
+    var sizes = Map<Text, Size>()
+    io.save_or_print(out, add_bytes => sizes = sample.write(add_bytes))
+    write_counts(counts, reports.counts(snapshot.manifest, sizes))
+  }
 }
 
 fn write_counts(counts: Path?, table_text: Str) {
