@@ -36,6 +36,7 @@ pub fn add_all(
 ) -> Outcome {
   // However the stream stops, even by a failed read, what was taken from it is then saved.
   claim after Feed.take_stream(_, _, _) returned _ { Engine.save called }
+  claim after read_more(_) returned :failed(_) { Engine.save called }
   claim if succeeds { Engine.save returned _ and Engine.save never failed }
 
   taken_before = options.source.map(name => engine.store.manifest.progress(name)) else Progress {}

@@ -93,6 +93,7 @@ pub fn Store.open_runs(self, listed: [Run]) -> List<OpenRun> {
 pub fn Store.add_run<E>(edit self, fill: fn(edit runs.Writer) fails E | io.Error) {
   // A run is only listed once its files and their names are durable.
   claim if succeeds { runs.Writer.finish returned _ and io.sync returned _ } except [fill]
+  claim before io.sync(_) { runs.Writer.finish returned _ } except [fill]
   claim if fails { identical(@manifest, old @manifest) }
 
   // No two runs are written under one number.
@@ -117,7 +118,12 @@ pub fn Store.add_run<E>(edit self, fill: fn(edit runs.Writer) fails E | io.Error
 }
 
 pub fn Store.commit(self) {
-  claim before io.remove(_, _) { io.save returned _ }
+  claim before io.remove(_, _) { io.save(durable: true) returned _ }
+  claim before io.remove(_, _) {
+    last runs.number_in returned some(number)
+      and every run in @manifest.runs { run.number != number }
+  }
+
   claim if succeeds {
     any io.save(_, file, _) returned _ { file == @manifest.encode() }
   }
