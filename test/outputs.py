@@ -63,3 +63,6 @@ for sample_file, counts_file in product(["a", "b", "new"], repeat=2):
         else:
             assert exit_code == 2, words
             assert not Path(sample_file).exists() or "walk" not in read(sample_file), words
+
+# A pipe with no name, which is what a shell passes for >(gzip > sample.gz).
+assert export("--out /dev/fd/3 3>&1").stdout == SAMPLE
