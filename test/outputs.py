@@ -3,7 +3,7 @@
 import os
 import subprocess
 import tempfile
-from itertools import product
+from itertools import permutations, product
 from pathlib import Path
 
 PROGRAM = os.environ["PROGRAM"]
@@ -66,3 +66,10 @@ for sample_file, counts_file in product(["a", "b", "new"], repeat=2):
 
 # A pipe with no name, which is what a shell passes for >(gzip > sample.gz).
 assert export("--out /dev/fd/3 3>&1").stdout == SAMPLE
+
+# Either output can go to any kind of pipe or device, wherever the other goes.
+PIPES = ["/dev/stdout", "/dev/fd/3", "/dev/fd/4"]
+for out, counts in permutations(PIPES + ["/dev/null", "a"], 2):
+    result = export(f"--out {out} --counts {counts} 3>&1 4>&1")
+    assert result.returncode == 0, (out, counts, result.stderr)
+    assert result.stdout == SAMPLE * (out in PIPES) + COUNTS * (counts in PIPES), (out, counts)
