@@ -43,8 +43,8 @@
 - Only one command writes to a store at a time. A second fails at once.
 - Damage is found when its block is read. An export to standard output may have printed a correct
   start by then, so check the exit code. `--out` is written whole or not at all, and not in the store.
-- `--out` and `--counts` can't lead to one file, even /dev/null, and neither may replace the file that
-  the other output was redirected to.
+- `--out` and `--counts` can't have one name or lead to one file, and neither may replace the file that
+  the other output was redirected to. Either can be a pipe, a device or `>(command)`.
 - A folder that has a run's file but no manifest is a damaged store, even to `init`, and no command
   changes it. One that has neither isn't a store.
 - `add` and `compact` change nothing if a run that the manifest lists is missing or another store's.

@@ -22,7 +22,7 @@ pub fn saved_file(output: Path?) -> Path? {
 
 pub fn check(store: Path, out: Path?, counts: Path?) {
   (sample_file, counts_file) = (saved_file(out), saved_file(counts))
-  (sample_path, counts_path) = (sample_file else out, counts_file else counts)
+  (sample_path, counts_path) = (on_disk(sample_file else out), on_disk(counts_file else counts))
   for output in [sample_path, counts_path] {
     if output is some(path) and io.is_within(path, store) { fail Misuse.output_in_store }
   }
@@ -32,6 +32,9 @@ pub fn check(store: Path, out: Path?, counts: Path?) {
     fail Misuse.same_outputs
   }
 
+  // A named pipe's reader would leave at the end of the sample, and the counts would wait for ever.
+  if out is not none and out?.display() == counts?.display() { fail Misuse.same_outputs }
+
   if out is none and counts_file is some(file) and io.is_same_file(file, "/dev/stdout") {
     fail Misuse.replaces_stdout
   }
@@ -39,4 +42,10 @@ pub fn check(store: Path, out: Path?, counts: Path?) {
   if counts is none and sample_file is some(file) and io.is_same_file(file, "/dev/stderr") {
     fail Misuse.replaces_stderr
   }
+}
+
+// Leaves out a pipe or a device, which has nothing to overwrite, and may have no real path.
+fn on_disk(output: Path?) -> Path? {
+  path = try output
+  if io.stat(path)?.kind is none | some(:file | :folder) { path } else { none }
 }

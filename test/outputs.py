@@ -73,3 +73,5 @@ for out, counts in permutations(PIPES + ["/dev/null", "a"], 2):
     result = export(f"--out {out} --counts {counts} 3>&1 4>&1")
     assert result.returncode == 0, (out, counts, result.stderr)
     assert result.stdout == SAMPLE * (out in PIPES) + COUNTS * (counts in PIPES), (out, counts)
+
+assert export("--out /dev/fd/3 --counts /dev/fd/3 3>&1").returncode == 2
