@@ -136,6 +136,16 @@ test "the files stay near the size of the sample, however long the stream is" {
   }
 }
 
+// Nothing counts the repeats in a category that isn't full, so they wait for a tier to fill.
+test "replays of a category that isn't full leave fewer than eight copies of it" {
+  var engine = new_engine(keep: 1000)
+  for _ in 0..100 {
+    engine.offer(Line { category: "walk", id: "1", payload: "x".repeat(1000) }, 1)
+    engine.save()
+    expect bytes_in_runs() < 8 * 1000
+  }
+}
+
 test "a run that doesn't fit on the disk is removed" {
   var engine = new_engine(keep: 5)
   engine.offer(Line { category: "walk", id: "1", payload: "x".repeat(5000) }, 1)
