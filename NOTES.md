@@ -13,6 +13,13 @@
   a power cut or a failed rename between the two can leave new counts beside the old sample. Exporting
   again mends that. The alternative is one file, or a new folder, for both. A sample that goes to a pipe
   comes before its counts.
+- **Are repeats surplus?** Here they only cause a rewrite once they take categories far past `--keep`.
+  Otherwise they go when eight runs of a size are merged, so adding one file seven times can take seven
+  times its room until `compact`. The alternative is to read every summary more often, to count them.
+- **How many categories can there be?** Here all their counts are in memory, and in every save. A
+  million take over 500 MB. Many more would need a limit, or counts that are kept on disk.
+- **Is an earlier manifest damage, if all its runs are still there?** Here it's an earlier store, as in
+  a copy made during an `add`, so the next writer removes the later runs. The alternative is to refuse it.
 
 ## Rules that must always hold
 1. A category's sample is exactly its lowest-priority records, whatever order they came in and
@@ -36,6 +43,8 @@
 - A line that isn't a record, even a blank one, is reported and skipped, and `stats` counts it as rejected.
 - A last line with no line feed is a record, except after a signal or with `--source`, where the
   rest of it may be still to come.
+- A file is read up to the size that it had when `add` began. Use `--source` for one that's still
+  being written, since its last line may be cut short.
 - A `--source` has to be sent again from its start. If its earlier lines differ, nothing is added.
   Without `--source`, lines that are sent again after a crash are counted again.
 - SIGINT, SIGTERM and SIGHUP save the whole lines that were read. A kill loses those since the last save.
@@ -43,6 +52,8 @@
 - Only one command writes to a store at a time. A second fails at once.
 - Damage is found when its block is read. An export to standard output may have printed a correct
   start by then, so check the exit code. `--out` is written whole or not at all, and not in the store.
+- An export that's stopped by a signal leaves a hidden `.NAME.….saving~` beside its output, which can
+  be as large as the sample. The next export to that name removes it.
 - `--out` and `--counts` can't have one name or lead to one file, and neither may replace the file that
   the other output was redirected to. Either can be a pipe, a device or `>(command)`.
 - A folder that has a run's file but no manifest is a damaged store, even to `init`, and no command
@@ -51,4 +62,5 @@
   `init` and `stats` read only the manifest, so they don't notice.
 - A run's file that comes from another store counts as damage. The exception is between two runs that
   the first version wrote, with one seed and number. `compact` replaces such runs.
+- The first version's build says that a store is damaged once a later one has added a run.
 - `stored` in `stats` can be above `--keep`, since it includes repeats and records not yet ranked.

@@ -61,10 +61,13 @@ src/contents.stet states the proviso.
 **Proved outright**
 - Counting and tightening never loosen a threshold. A size up to `keep` is never refused as needing
   discarded records, and a refused export writes no sample and no counts.
-- A new run is only listed after its writer has finished and the folder has been synced, and a
-  commit removes nothing until it has saved the manifest.
+- An export writes no counts until it has synced the sample's file or finished its stream, and fails
+  if standard error doesn't take the counts that are meant for it.
+- A new run is only listed after its writer has finished and a sync has followed. A commit removes
+  nothing until it has durably saved the manifest, and no run whose number the manifest lists.
 - When its input ends, can't be read or is stopped by a signal, `add` tries to save what it took.
-- The compactor only says that it's finished when no run is more than half surplus.
+- The compactor only says that it's finished when no run is more than half dropped tails, by the
+  manifest's own sizes. Repeats don't count.
 
 **Where the proofs stop.** Each is about one step, and they begin at a record with its priority and
 end at the fields of a line. They don't say that a command finishes, or never panics. So these are
@@ -73,10 +76,13 @@ end at the fields of a line. They don't say that a command finishes, or never pa
 - The commands, which join the steps: reading options and lines, working out priorities, resuming a
   source, and printing lines and counts. Samples, counts and refusals are compared with a model on
   generated histories with repeats and ties, and the built program with a Python reference (test/kills.py).
-- Kills, power cuts and disk failures at each file operation, commands that overlap, which files a
-  commit removes, and what a failed export leaves.
-- That the files stay near the size of the sample, and that `add`, `export` and `compact` need at most
-  8 MB more memory for a sample that's 16 times as large (test/memory.py, which can't see below about 14 MB).
+- Kills, power cuts and disk failures at each file operation, commands that overlap, that the right
+  files are synced and removed, and that a store with the wrong manifest is left alone.
+- What a failed export leaves, and that its outputs don't overwrite each other or the store
+  (test/outputs.py).
+- That the files stay near the size of the sample. Replayed input can take several times as much.
+- That `add`, `export` and `compact` need at most 8 MB more memory for a sample that's 16 times as
+  large (test/memory.py, which can't see below about 14 MB).
 
 **Checked as it runs:** the checksum of every block and manifest that's read, the order of
 priorities in each run that's written and each ranking, and that a category with a threshold fills
