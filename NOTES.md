@@ -16,8 +16,8 @@
 - **Are repeats surplus?** Here they only cause a rewrite once they take categories far past `--keep`.
   Otherwise they go when eight runs of a size are merged, so adding one file seven times can take seven
   times its room until `compact`. The alternative is to read every summary more often, to count them.
-- **How many categories can there be?** Here all their counts are in memory, and in every save. A
-  million take over 500 MB. Many more would need a limit, or counts that are kept on disk.
+- **How many categories can there be?** Here all their counts are in memory, and in every save.
+  Compacting 1.6 million took 900 MB. Many more would need a limit, or counts that are kept on disk.
 - **Is an earlier manifest damage, if all its runs are still there?** Here it's an earlier store, as in
   a copy made during an `add`, so the next writer removes the later runs. The alternative is to refuse it.
 
