@@ -51,7 +51,7 @@ def routes(option, stream, name):
     ]
 
 
-# However they get there, both outputs arrive whole, or else they share a file and neither is written.
+# By any route, both outputs arrive whole, or else they share a file and neither is written.
 for sample_file, counts_file in product(["a", "b", "new"], repeat=2):
     for words in product(routes("--out", 1, sample_file), routes("--counts", 2, counts_file)):
         exit_code = export(" ".join(words)).returncode
@@ -74,4 +74,5 @@ for out, counts in permutations(PIPES + ["/dev/null", "a"], 2):
     assert result.returncode == 0, (out, counts, result.stderr)
     assert result.stdout == SAMPLE * (out in PIPES) + COUNTS * (counts in PIPES), (out, counts)
 
+# But one pipe can't be named for both.
 assert export("--out /dev/fd/3 --counts /dev/fd/3 3>&1").returncode == 2
