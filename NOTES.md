@@ -1,25 +1,10 @@
 # Notes
 
 ## Open questions about the spec
-- **What is an ID that arrives twice in one category?** The spec doesn't say. Here it's one record,
-  and appears once in a sample. If the copies' data differ, the copy whose data sorts last, byte by
-  byte, is the one that counts. "First" or "latest" would depend on the arrival order.
-- **Do the counts include repeats?** Here they do: they count arrivals. A repeat of a record that has
-  been discarded can't be told from a new record without remembering every ID.
-- **When is a record discarded?** Here, as soon as its category has `--keep` records with lower
-  priorities, even if its bytes are still on disk. So a refusal doesn't depend on merge history.
-- **What does a failed export leave of `--out` and `--counts`?** Two files can't be replaced in one
-  step. Here each is whole, and `--out` is replaced last (rule 8). Both are on disk by then, but a kill,
-  a power cut or a failed rename between the two can leave new counts beside the old sample. Exporting
-  again mends that. The alternative is one file, or a new folder, for both. A sample that goes to a pipe
-  comes before its counts.
-- **Are repeats surplus?** Here they only cause a rewrite once they take categories far past `--keep`.
-  Otherwise they go when eight runs of a size are merged, so adding one file seven times can take seven
-  times its room until `compact`. The alternative is to read every summary more often, to count them.
-- **How many categories can there be?** Here all their counts are in memory, and in every save.
-  Compacting 1.6 million took 900 MB. Many more would need a limit, or counts that are kept on disk.
-- **Is an earlier manifest damage, if all its runs are still there?** Here it's an earlier store, as in
-  a copy made during an `add`, so the next writer removes the later runs. The alternative is to refuse it.
+- **What if a combine's last record has the priority of one whose ID is gone?** A threshold keeps a
+  discarded record's priority, but not its ID. Here the two are taken for one ID, so the combine is
+  refused. That's needless only if two IDs share all 64 bits of a priority and the discarded one sorts
+  last, and it's the one exception to rule 10. The alternative could give a wrong sample (rule 1).
 
 ## Rules that must always hold
 1. A category's sample is exactly its lowest-priority records, whatever order they came in and
@@ -31,8 +16,26 @@
 6. A damaged file is reported, and never passed off as a sample.
 7. Memory doesn't grow with the sample, and the files don't grow with the stream.
 8. An export never replaces its `--out` file until its counts have been written.
+9. A combined store gives exactly the samples, counts and refusals of one store that saw everything,
+   whatever the order or grouping of its inputs.
+10. A combine is refused when it would need a discarded record, and only then, whether or not its
+    inputs were compacted.
+11. A combine never changes an input, and never leaves part of a store that passes for a whole one.
 
 ## Other rules
+- An ID that arrives twice in one category is one record, and appears once in a sample. If the copies'
+  data differ, the copy whose data sorts last, byte by byte, is the one that counts.
+- The counts are of arrivals, so they include repeats.
+- A record is discarded as soon as its category has `--keep` lower records, even if its bytes are
+  still on disk. So a refusal doesn't depend on merge history.
+- Repeats only cause a rewrite once they take categories far past `--keep`. Otherwise they go when eight
+  runs of a size are merged, so adding one file seven times can take seven times its room until `compact`.
+- There's no limit on categories. All their counts are in memory, and in every save.
+- An earlier manifest whose runs are all still there is an earlier store, as in a copy made during an
+  `add`, so the next writer removes the later runs.
+- An export syncs its sample, writes its counts, and replaces `--out` last. Each file is whole, but a
+  kill, a power cut or a failed rename can leave new counts beside the old sample, until the next export.
+  A sample that goes to a pipe comes before its counts.
 - A store's `--keep` and `--seed` never change. `init` with the same ones succeeds and changes nothing.
 - A category with no more than `--keep` records is exported whole for any size that's large enough.
 - If one of the requested categories is refused, or has never been seen, nothing is exported.
@@ -57,10 +60,18 @@
 - `--out` and `--counts` can't have one name or lead to one file, and neither may replace the file that
   the other output was redirected to. Either can be a pipe, a device or `>(command)`.
 - A folder that has a run's file but no manifest is a damaged store, even to `init`, and no command
-  changes it. One that has neither isn't a store.
+  changes it. One that has neither isn't a store, and nor is an unfinished combine.
 - `add` and `compact` change nothing if a run that the manifest lists is missing or another store's.
   `init` and `stats` read only the manifest, so they don't notice.
 - A run's file that comes from another store counts as damage. The exception is between two runs that
   the first version wrote, with one seed and number. `compact` replaces such runs.
 - The first version's build says that a store is damaged once a later one has added a run.
 - `stored` in `stats` can be above `--keep`, since it includes repeats and records not yet ranked.
+- An unfinished combine has `manifest.combining` in place of a manifest. Other commands exit with 2 there.
+  Any `combine` into that folder starts it afresh, unless other files have been put in it.
+- A combine that's refused or fails removes what it wrote, and NEW itself if it made that folder. One
+  that fails or is killed at its very end may leave NEW complete, and repeating it then exits with 2.
+- A damaged store as NEW is a mistake (2), and is left alone. As an input it's damage (4), but a combine
+  reads only the blocks that it needs, so it doesn't vouch for the rest of an input.
+- A combine takes each input when its turn comes, and not all at one moment. NEW lists the sources that
+  it took over in the order of their names.
