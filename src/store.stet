@@ -1,5 +1,7 @@
 // A store is a folder with a manifest and the runs that it lists. A change writes new runs, then
 // replaces the manifest, and only then removes the runs that the new manifest doesn't list.
+part drafts
+
 import file_changes
 import file_trees
 import io
@@ -14,6 +16,8 @@ pub table Problem | message: Str {
   not_empty       | "a new store needs an empty folder"
   other_settings  | "there's a store here already, with other settings"
   busy            | "another command is writing to this store"
+  exists          | "there's a store here already"
+  unfinished      | "there's no store here, only a combine that hasn't finished"
 }
 
 const manifest_name = "manifest"
@@ -153,7 +157,9 @@ pub fn load_manifest(folder: Path) -> Manifest {
   path: Path = "{folder}/{manifest_name}"
   damaged = Damaged { file: path.display() }
   file = io.read(path) catch io.Error { reason: :missing | :not_folder, .. } {
-    if not has_runs(folder) { fail Problem.not_a_store }
+    names = names_in(folder)
+    if names.has(draft_name) { fail Problem.unfinished }
+    if not names.any(name => runs.number_in(name) is not none) { fail Problem.not_a_store }
 
     // A store has its manifest before its first run, but both may have been made since that read.
     io.read(path) catch io.Error { reason: :missing, .. } { fail damaged }
@@ -162,12 +168,8 @@ pub fn load_manifest(folder: Path) -> Manifest {
   Manifest.decode(file) else fail damaged
 }
 
-fn has_runs(folder: Path) -> Bool {
-  names = io.list_names(folder) catch io.Error { reason: :missing | :not_folder, .. } {
-    return false
-  }
-
-  names.any(name => runs.number_in(name) is not none)
+fn names_in(folder: Path) -> List<Text> {
+  io.list_names(folder) catch io.Error { reason: :missing | :not_folder, .. } { [] }
 }
 
 fn save_manifest(folder: Path, manifest: Manifest) {

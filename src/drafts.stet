@@ -1,0 +1,78 @@
+// A draft is a new store whose manifest has another name until all of it is on disk. That file is
+// there before any run, and marks the runs as ones that may be cleared away. One rename both
+// removes the mark and makes the store, so a store that later loses its manifest can't pass for a
+// draft.
+part of store
+
+const draft_name = "manifest.combining"
+
+pub type Draft { store: Store }
+
+// Makes a store, all or nothing. `fill` writes its run, and returns its manifest.
+pub fn create_from_draft<E>(
+  folder: Path,
+  seed: u64,
+  keep: SampleSize,
+  fill: fn(edit Draft) -> Manifest fails E | io.Error,
+) {
+  is_new_folder = not io.exists(folder)
+  io.make_folders(folder)
+  var draft = Draft {
+    store: Store { manifest: Manifest { seed, keep }, folder, lock: lock(folder) },
+  }
+
+  if obstacle_among(io.list_names(folder)) is some(problem) { fail problem }
+
+  {
+    // What an earlier attempt left goes first, since it may have filled the disk.
+    draft.clear()
+    draft.save(draft.store.manifest)
+    manifest = fill(edit draft)
+    draft.save(manifest)
+  } catch failure {
+    // If this fails too, the next attempt clears up, and the first failure is the one to report.
+    draft.abandon(is_new_folder) catch _ {}
+    fail failure
+  }
+
+  // A rename that fails may still have happened, so nothing is removed after it.
+  io.rename("{folder}/{draft_name}", "{folder}/{manifest_name}")
+}
+
+// Why a folder with these names in it can't take a draft.
+fn obstacle_among(names: [Text]) -> Problem? {
+  if names.has(manifest_name) { return :exists }
+  is_draft = names.has(draft_name)
+  for name in names {
+    is_drafted = is_draft and (name == draft_name or runs.number_in(name) is not none)
+    if not is_drafted and not file_trees.is_unfinished(name) { return :not_empty }
+  }
+
+  none
+}
+
+// Replaces the draft's run, if it has one, with the records that `fill` writes.
+pub fn Draft.replace_run<E>(edit self, fill: fn(edit runs.Writer) fails E | io.Error) -> OpenRun {
+  @store.add_run(fill)
+  run = @store.manifest.runs.pop() else panic("a run was just added")
+  @store.remove_runs(number => number != run.number)
+  OpenRun.open(@store.folder, @store.manifest.seed, run)
+}
+
+fn Draft.save(self, manifest: Manifest) {
+  io.save("{@store.folder}/{draft_name}", manifest.encode())
+}
+
+fn Draft.clear(self) {
+  _ = file_changes.remove_temps(@store.folder)
+  @store.remove_runs(_ => true)
+}
+
+fn Draft.abandon(self, is_new_folder: Bool) {
+  @clear()
+
+  // Runs that outlived the mark would be taken for a damaged store's.
+  io.sync(@store.folder)
+  io.remove("{@store.folder}/{draft_name}")
+  if is_new_folder { _ = io.remove_folder_if_empty(@store.folder) }
+}
