@@ -1,0 +1,80 @@
+// The stores that a combine reads, and the mistakes that keep them from being combined.
+import io
+import ./manifest { Manifest, Progress, SampleSize }
+import ./store { Snapshot }
+
+// `folder` is spelled as it was on the command line.
+pub data Mistake { folder: Text, reason: Text }
+
+pub fn Mistake.new(folder: Path, reason: Str) -> Mistake {
+  Mistake { folder: folder.display(), reason }
+}
+
+pub type Folders = List<Path> where not it.is_empty()
+
+type Source { progress: Progress, input: Text }
+
+// What the inputs so far come to, apart from their categories.
+pub type Totals {
+  pub readonly seed: u64,
+  pub readonly smallest_keep: SampleSize,
+  pub readonly rejected: Size = 0,
+  first_input: Text,
+  drops_sources: Bool,
+  sources: Map<Text, Source> = Map(),
+}
+
+pub fn Totals.add(edit self, folder: Path, manifest: Manifest) {
+  if manifest.seed != @seed {
+    fail Mistake(folder, "its seed is {manifest.seed}, but that of {@first_input} is {@seed}")
+  }
+
+  @smallest_keep = min(@smallest_keep, manifest.keep)
+  @rejected += manifest.rejected
+  if @drops_sources { return }
+  for name, progress in manifest.sources {
+    if @sources.get(name) is some(source) {
+      fail Mistake(folder, "{source.input} also has the source {name} (see --drop-sources)")
+    }
+
+    @sources[name] = Source { progress, input: folder.display() }
+  }
+}
+
+// They're sorted, so that the order of the inputs doesn't show.
+pub fn Totals.progress_by_source(self) -> Map<Text, Progress> {
+  Map.of(@sources.keys().sorted(), name => (name, @sources[name].progress))
+}
+
+// Finds the mistakes before anything is written. The totals that it returns have the settings, but
+// no counts, since an input may be saved again before its records are read.
+pub fn check(target: Path, folders: Folders, drops_sources: Bool) -> Totals {
+  for at, folder in folders {
+    if folders[..at].first_where(earlier => io.is_same_file(earlier, folder)) is some(earlier) {
+      fail Mistake(folder, "it's already an input, as {earlier.display()}")
+    }
+
+    if io.is_within(target, folder) {
+      fail Mistake(target, "the new store can't be the input {folder.display()}, or inside it")
+    }
+  }
+
+  first = load_manifest(folders[0])
+  var totals = Totals {
+    seed: first.seed,
+    smallest_keep: first.keep,
+    first_input: folders[0].display(),
+    drops_sources,
+  }
+
+  for folder in folders { totals.add(folder, load_manifest(folder)) }
+  Totals { ..totals, rejected: 0, sources: Map() }
+}
+
+fn load_manifest(folder: Path) -> Manifest {
+  store.load_manifest(folder) catch store.Problem(problem) { fail Mistake(folder, problem.message) }
+}
+
+pub fn open(folder: Path) -> Snapshot {
+  Snapshot.open(folder) catch store.Problem(problem) { fail Mistake(folder, problem.message) }
+}
