@@ -53,3 +53,9 @@ pub fn Category.tighten(edit self, first_surplus: Priority?) {
   if first_surplus is some(priority) and @admits(priority) { @threshold = priority }
   @unranked = 0
 }
+
+// Takes in what another store knows about this category.
+pub fn Category.absorb(edit self, other: Category) {
+  @seen += other.seen
+  @tighten(other.threshold)
+}

@@ -59,6 +59,8 @@ pub fn Draft.replace_run<E>(edit self, fill: fn(edit runs.Writer) fails E | io.E
   OpenRun.open(@store.folder, @store.manifest.seed, run)
 }
 
+pub fn Draft.next_run(self) -> Size { @store.manifest.next_run }
+
 fn Draft.save(self, manifest: Manifest) {
   io.save("{@store.folder}/{draft_name}", manifest.encode())
 }

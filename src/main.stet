@@ -7,8 +7,10 @@ import sockets
 import system
 import unix { Stderr }
 import ./blocks { Damaged }
+import ./combine
 import ./engine { Engine }
 import ./feed
+import ./inputs
 import ./manifest { SampleSize }
 import ./outputs
 import ./reports
@@ -21,6 +23,7 @@ type Command =
   | add(store: cli.File, file: cli.FileOrDash?, Add)  // read lines of CATEGORY, ID and PAYLOAD
   | export(store: cli.File, Export)  // write the lowest-priority records of each category
   | compact(store: cli.File)  // rewrite the store as one run, with no surplus
+  | combine(new: cli.File, input: Stores, Combine)  // make one store from several
   | stats(store: cli.File)  // print the settings and the counts
 
 data Init {
@@ -46,6 +49,12 @@ data Export {
   counts: cli.File?,     // where the counts go (default: standard error)
 }
 
+type Stores = List<cli.File> where it.size > 0
+
+data Combine {
+  drop_sources: Bool,  // leave out the inputs' sources, so that they may share names
+}
+
 data ByteCount { bytes: Int }
 
 const default_memory = ByteCount { bytes: 64 << 20 }
@@ -64,6 +73,7 @@ ByteCount is FromText {
 
 Command is cli.Cli
 Init is cli.Cli { keep as "--keep N", seed as "--seed N" }
+Combine is cli.Cli
 
 Add is cli.Cli {
   source as "--source NAME"
@@ -167,6 +177,11 @@ fn run(command: Command) -> Exit {
     :add(folder, file, options) => return add(folder.path(), file?.path(), options)
     :export(folder, options) => export(folder.path(), options)
     :compact(folder) => compact(folder.path())
+    :combine(target, stores, options) => combine.create(
+      target.path(),
+      stores.map(folder => folder.path()),
+      combine.Options { drops_sources: options.drop_sources },
+    )
     :stats(folder) => print_stats(folder.path())
   }
 
@@ -182,6 +197,7 @@ fn main() -> u8 {
   run(command).code catch e {
     match e {
       store.Problem(problem) => report(:failed, problem.message)
+      inputs.Mistake(mistake) => report(:failed, "{mistake.folder}: {mistake.reason}")
       outputs.Misuse(misuse) => report(:failed, misuse.message)
       feed.SourceChanged(changed) => {
         taken = changed.lines.with_noun("line", "lines")

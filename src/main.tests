@@ -568,3 +568,92 @@ test "no command changes a store whose runs aren't those of its manifest" with s
     }
   })
 }
+
+// With seed 7, walk's IDs are in the order 11, 1, 5, 9, 3, and a has discarded 3.
+const rig_a_log = "walk\t8\ta8\nwalk\t11\ta11\nwalk\t3\ta3\nwalk\t5\tz5\nfall\t4\ta4\n"
+const rig_b_log = "walk\t12\tb12\nwalk\t6\tb6\nwalk\t5\tb5\nwalk\t9\tb9\nwalk\t1\tb1\nsit\t7\tb7\n"
+
+fn fill_rigs() {
+  _ = output_of("init a --keep 2 --seed 7")
+  _ = output_of("add a --source rig-a", rig_a_log)
+  _ = output_of("init b --keep 3 --seed 7")
+  _ = output_of("add b", rig_b_log)
+}
+
+test "a combined store is like one that took every line, and needs no input" with scenarios {
+  order = each("a b", "b a")
+  with_tool(() => {
+    fill_rigs()
+    _ = output_of("init one --keep 2 --seed 7")
+    _ = output_of("add one --source rig-a", rig_a_log)
+    _ = output_of("add one", rig_b_log)
+    for folder in ["a", "b", "one", "one"] { _ = run_command("add {folder}", input: "bad\n") }
+    _ = output_of("compact one")
+
+    expect run_command("combine all {order}") == CommandResult {}
+    main_host().edit_disk(disk => {
+      disk.files.retain((path, _) => not path.starts_with("a/") and not path.starts_with("b/"))
+    })
+
+    expect output_of("stats all") == output_of("stats one")
+    for size in 1..=3 {
+      expect run_command("export all -n {size}") == run_command("export one -n {size}")
+    }
+  })
+}
+
+test "empty stores combine into an empty store" with scenarios {
+  with_tool(() => {
+    for folder in ["a", "b"] { _ = output_of("init {folder} --keep 3") }
+    _ = output_of("combine all a b")
+    expect files_in("all") == files_in("a")
+  })
+}
+
+test "a store from the first version can be combined, and its source resumed" with scenarios {
+  log = lines_of("walk", ["1", "2", "3", "4"]) + lines_of("sit", ["1"])
+  with_tool(() => {
+    for folder in ["s", "t"] {
+      for (name, contents) in first_store { write_file("{folder}/{name}", contents) }
+    }
+
+    expect run_command("combine both s t")
+      == failure(2, "t: s also has the source log (see --drop-sources)")
+    _ = output_of("combine both s t --drop-sources")
+    expect not output_of("stats both").contains("source")
+
+    _ = output_of("combine all both s")
+    _ = output_of("add all --source log", log + lines_of("walk", ["5", "6"]))
+    expect run_command("export all -n 3") == CommandResult {
+      stdout: lines_of("sit", ["1"]) + lines_of("walk", ["1", "5", "3"]),
+      stderr: "category\tseen\tsampled\nsit\t3\t1\nwalk\t14\t3\n",
+    }
+  })
+}
+
+test "a mistaken combine names the folder, and changes nothing" with scenarios {
+  (arguments, message) = each(
+    ("all a other", "other: its seed is 8, but that of a is 7"),
+    ("all a papers", "papers: there's no store here"),
+    ("all a nowhere", "nowhere: there's no store here"),
+    ("all a papers/draft", "papers/draft: there's no store here"),
+    ("all a b b/../a", "b/../a: it's already an input, as a"),
+    ("b a b", "b: the new store can't be the input b, or inside it"),
+    ("b/all a b", "b/all: the new store can't be the input b, or inside it"),
+    ("other a b", "other: there's a store here already"),
+    ("papers a b", "papers: a new store needs an empty folder"),
+    ("damaged a b", "damaged: a new store needs an empty folder"),
+  )
+
+  folders: List<Text> = ["a", "b", "other", "papers", "damaged"]
+  with_tool(() => {
+    fill_rigs()
+    _ = output_of("init other --keep 2 --seed 8")
+    for file in ["papers/draft", "damaged/run-1.bodies"] { write_file(file, "text") }
+    files = folders.map(folder => files_in(folder))
+
+    expect run_command("combine {arguments}") == failure(2, message)
+    expect folders.map(folder => files_in(folder)) == files
+    expect run_command("stats all") == failure(2, "there's no store here")
+  })
+}

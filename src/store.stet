@@ -69,6 +69,8 @@ pub fn Snapshot.open(folder: Path) -> Snapshot {
   }
 }
 
+pub fn Snapshot.into_runs(take self) -> List<OpenRun> { take @runs }
+
 // A store that's open for writing. No change to `manifest` is on disk until `commit`.
 pub type Store { pub manifest: Manifest, folder: Path, lock: io.Lock }
 

@@ -1,0 +1,40 @@
+// Makes one store from several.
+import ./inputs { Folders, Mistake }
+import ./manifest { Manifest }
+import ./pool { Pool }
+import ./store
+
+pub data Options {
+  drops_sources: Bool = false,
+
+  // The pool is merged once it has this many runs. Each holds two files and their buffers, and
+  // fifty inputs can have more files than a process may open.
+  runs_per_merge: Int = 64,
+}
+
+pub fn create(target: Path, folders: Folders, options: Options) {
+  var totals = inputs.check(target, folders, options.drops_sources)
+  (seed, keep) = (totals.seed, totals.smallest_keep)
+  store.create_from_draft(target, seed, keep, (edit draft) => {
+    var pool = Pool(keep)
+    for folder in folders {
+      if pool.runs.size >= options.runs_per_merge { pool.merge_into(edit draft) }
+      snapshot = inputs.open(folder)
+      totals.add(folder, snapshot.manifest)
+      pool.add(snapshot)
+    }
+
+    if not pool.runs.is_empty() { pool.merge_into(edit draft) }
+    Manifest {
+      seed,
+      keep,
+      categories: pool.categories,
+      rejected: totals.rejected,
+      sources: totals.progress_by_source(),
+      runs: pool.runs.map(open_run => open_run.run),
+      next_run: draft.next_run(),
+    }
+  }) catch store.Problem(problem) {
+    fail Mistake(target, problem.message)
+  }
+}
