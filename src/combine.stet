@@ -1,10 +1,11 @@
 // Makes one store from several.
 import ./inputs { Folders, Mistake }
-import ./manifest { Manifest }
+import ./manifest { Manifest, SampleSize }
 import ./pool { Pool }
 import ./store
 
 pub data Options {
+  keep: SampleSize? = none,
   drops_sources: Bool = false,
 
   // The pool is merged once it has this many runs. Each holds two files and their buffers, and
@@ -14,16 +15,17 @@ pub data Options {
 
 pub fn create(target: Path, folders: Folders, options: Options) {
   var totals = inputs.check(target, folders, options.drops_sources)
-  (seed, keep) = (totals.seed, totals.smallest_keep)
+  (seed, keep) = (totals.seed, options.keep else totals.smallest_keep)
   store.create_from_draft(target, seed, keep, (edit draft) => {
     var pool = Pool(keep)
     for folder in folders {
       if pool.runs.size >= options.runs_per_merge { pool.merge_into(edit draft) }
       snapshot = inputs.open(folder)
       totals.add(folder, snapshot.manifest)
-      pool.add(snapshot)
+      pool.add(folder.display(), snapshot)
     }
 
+    pool.approve()
     if not pool.runs.is_empty() { pool.merge_into(edit draft) }
     Manifest {
       seed,

@@ -13,6 +13,7 @@ import ./feed
 import ./inputs
 import ./manifest { SampleSize }
 import ./outputs
+import ./pool
 import ./reports
 import ./samples
 import ./store { Snapshot, Store }
@@ -52,6 +53,7 @@ data Export {
 type Stores = List<cli.File> where it.size > 0
 
 data Combine {
+  keep: SampleSize?,   // how many records to keep of each category (default: the inputs' smallest)
   drop_sources: Bool,  // leave out the inputs' sources, so that they may share names
 }
 
@@ -73,7 +75,7 @@ ByteCount is FromText {
 
 Command is cli.Cli
 Init is cli.Cli { keep as "--keep N", seed as "--seed N" }
-Combine is cli.Cli
+Combine is cli.Cli { keep as "--keep N" }
 
 Add is cli.Cli {
   source as "--source NAME"
@@ -180,7 +182,7 @@ fn run(command: Command) -> Exit {
     :combine(target, stores, options) => combine.create(
       target.path(),
       stores.map(folder => folder.path()),
-      combine.Options { drops_sources: options.drop_sources },
+      combine.Options { keep: options.keep, drops_sources: options.drop_sources },
     )
     :stats(folder) => print_stats(folder.path())
   }
@@ -208,6 +210,10 @@ fn main() -> u8 {
       samples.NeedsDiscarded(refusal) => report(
         :refused,
         "refused: {refusal.category} has discarded all but its lowest {refusal.keep}",
+      )
+      pool.NeedsDiscarded(refusal) => report(
+        :refused,
+        "refused: {refusal.input} has discarded one of the lowest {refusal.keep} in {refusal.category}",
       )
       io.Error(error) => report(:failed, error.unquoted())
       Damaged(damaged) => report(:damaged, "{damaged.file} is damaged")

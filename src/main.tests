@@ -657,3 +657,65 @@ test "a mistaken combine names the folder, and changes nothing" with scenarios {
     expect run_command("stats all") == failure(2, "there's no store here")
   })
 }
+
+test "two full stores fill a larger keep, until it needs a discarded record" with scenarios {
+  with_tool(() => {
+    fill_rigs()
+    expect run_command("combine all a b --keep 5")
+      == failure(3, "refused: a has discarded one of the lowest 5 in walk")
+    expect run_command("add all") == failure(2, "there's no store here")
+
+    expect run_command("combine all b a --keep 4") == CommandResult {}
+    expect run_command("add all --source rig-a", input: rig_a_log + "fall\t2\tlate\n")
+      == CommandResult {}
+    expect run_command("export all --size 4") == CommandResult {
+      stdout: "fall\t2\tlate\nfall\t4\ta4\nsit\t7\tb7\n"
+        + "walk\t11\ta11\nwalk\t1\tb1\nwalk\t5\tz5\nwalk\t9\tb9\n",
+      stderr: "category\tseen\tsampled\nfall\t2\t2\nsit\t1\t1\nwalk\t9\t4\n",
+    }
+  })
+}
+
+test "one input can be shrunk, or enlarged if it has discarded nothing" with scenarios {
+  with_tool(() => {
+    _ = output_of("init s --keep 3")
+    _ = output_of("add s", lines_of("walk", by_priority[..3]))
+    expect run_command("combine none s --keep 0").exit_code == 2
+
+    _ = output_of("combine large s --keep {Int.max_value()}")
+    _ = output_of("add large", lines_of("walk", by_priority[3..]))
+    expect output_of("export large -n 9") == lines_of("walk", by_priority)
+
+    _ = output_of("combine small s --keep 2")
+    expect output_of("export small -n 2") == lines_of("walk", by_priority[..2])
+    expect run_command("export small -n 3").exit_code == 3
+    expect run_command("combine again small --keep 3").exit_code == 3
+  })
+}
+
+test "a record is discarded even if it's still on disk, or another input kept it" with scenarios {
+  is_compacted = each(false, true)
+  ids = List.filled_by(17, id => "{id}")
+  with_tool(() => {
+    _ = output_of("init a --keep 16")
+
+    // The repeat causes a ranking, so that none is due when the last record comes.
+    for part in [ids[..16], ids[..1], ids[16..]] { _ = output_of("add a", lines_of("walk", part)) }
+    expect output_of("stats a").ends_with("walk\t18\t18\tnone\n")
+    if is_compacted { _ = output_of("compact a") }
+    _ = output_of("init b --keep 17")
+    _ = output_of("add b", lines_of("walk", ids))
+
+    expect run_command("combine all b a --keep 17")
+      == failure(3, "refused: a has discarded one of the lowest 17 in walk")
+  })
+}
+
+test "a mistake is reported ahead of a refusal" with scenarios {
+  arguments = each("b a", "all a nowhere", "all a a", "all a twin")
+  with_tool(() => {
+    fill_rigs()
+    _ = output_of("combine twin a")
+    expect run_command("combine {arguments} --keep 9").exit_code == 2
+  })
+}

@@ -1,26 +1,49 @@
 // The records and counts of several stores, taken as one. A store holds every record that's below
 // its threshold, so together they hold every one that's below the lowest of their thresholds.
 import ./categories { Category }
+import ./discards { Place }
 import ./manifest { SampleSize }
 import ./merge { Merge }
 import ./records { Priority }
 import ./runs { OpenRun }
 import ./store { Draft, Snapshot }
 
+pub data NeedsDiscarded { input: Text, category: Text, keep: SampleSize }
+
+type Discard { place: Place, input: Text }
+
 pub type Pool {
   pub readonly keep: SampleSize,
   pub readonly categories: Map<Text, Category> = Map(),
   pub readonly runs: List<OpenRun> = [],
+  lowest_discards: Map<Text, Discard> = Map(),  // by category, of the inputs that keep fewer
 }
 
 pub fn Pool.new(keep: SampleSize) -> Pool { Pool { keep } }
 
-pub fn Pool.add(edit self, take snapshot: Snapshot) {
+pub fn Pool.add(edit self, input: Str, take snapshot: Snapshot) {
   for name, category in snapshot.manifest.categories {
     @categories.get_or_insert(name, Category()).absorb(category)
+
+    // An input that keeps enough has a whole sample of its own below any record that it discarded.
+    if snapshot.manifest.keep < @keep
+        and discards.first_in(snapshot, name) is some(place)
+        and not (@lowest_discards.get(name) is some(lowest) and lowest.place <= place) {
+      @lowest_discards[name] = Discard { place, input }
+    }
   }
 
   @runs.append(snapshot.into_runs())
+}
+
+// This has to wait for the last input, whose records may fill the sample below the others'
+// discards.
+pub fn Pool.approve(self) {
+  for category, discard in @lowest_discards {
+    if not discards.has_enough_below(@runs, category, discard.place, @keep) {
+      fail NeedsDiscarded { input: discard.input, category, keep: @keep }
+    }
+  }
 }
 
 // Replaces the pool's runs with one in the draft, which has only what a sample can need.

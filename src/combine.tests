@@ -1,0 +1,172 @@
+import io
+import random
+import system { FakeDisk }
+import ./engine { Engine }
+import ./lines { Line }
+import ./records { Priority }
+import ./samples
+import ./store { Snapshot, Store }
+
+with Fs, Disk, FileInfo, FileControl = FakeDisk.new()
+
+type Label = walk | sit
+data Arrival { label: Label, priority: Priority, id: Int, payload: Int }
+
+// The model of a store remembers every arrival, and sorts them all for each request.
+data Model { name: Text, keep: SampleSize, arrivals: List<Arrival> = [] }
+
+fn Model.folder(self) -> Path { "./{@name}" }
+
+fn Model.ranked(self, label: Label) -> List<Arrival> {
+  var own = @arrivals.filter(arrival => arrival.label == label)
+  own.sort_by(arrival => (arrival.priority, arrival.id, -arrival.payload))
+  own.dedup_by(arrival => arrival.id)
+  own
+}
+
+// Whether this input has discarded one of the records that `whole` keeps.
+fn Model.falls_short(self, whole: Model, label: Label) -> Bool {
+  needed = whole.ranked(label).first_items(whole.keep).map(arrival => arrival.id)
+  own = @ranked(label)
+  own[min(@keep, own.size)..].any(discarded => needed.has(discarded.id))
+}
+
+fn new_store(name: Str, keep: SampleSize) -> Model {
+  store.create("./{name}", seed: 0, keep: keep)
+  Model { name, keep }
+}
+
+// Gives these to both the model and its store.
+fn Model.add(edit self, arrivals: [Arrival], compacts: Bool) {
+  var engine = Engine(Store.open(@folder()))
+  for arrival in arrivals {
+    (id, payload) = (arrival.id.zero_pad(3), "{arrival.payload}")
+    engine.offer(Line { category: arrival.label.name, id, payload }, arrival.priority)
+  }
+
+  if compacts { engine.compact() }
+  engine.save()
+  @arrivals.extend(arrivals)
+}
+
+// Returns none if the request is refused.
+fn exported(snapshot: Snapshot, label: Label, size: SampleSize) -> Text? {
+  sample = samples.approve(snapshot, [label.name], size) catch samples.NeedsDiscarded(_) {
+    return none
+  }
+
+  var text = ""
+  _ = sample.write(piece => text.add(piece.utf8_lossy()))
+  text
+}
+
+fn Model.expect_answers(self) {
+  snapshot = Snapshot.open(@folder())
+  for label in Label.all {
+    seen = @arrivals.count(arrival => arrival.label == label)
+    expect (snapshot.manifest.categories.get(label.name)?.seen else 0) == seen
+    if seen == 0 { continue }
+    all = @ranked(label).map(arrival => "{label}\t{arrival.id.zero_pad(3)}\t{arrival.payload}\n")
+    expect exported(snapshot, label, @keep) == all.first_items(@keep).join("")
+    expect exported(snapshot, label, @keep + 1)
+      == if all.size > @keep { none } else { all.join("") }
+  }
+}
+
+// Combines the stores, and holds the outcome to the ticket's words. Returns none if it's refused.
+fn combined(name: Str, parts: [Model], options: Options) -> Model? {
+  whole = Model {
+    name,
+    keep: options.keep else parts.map(part => part.keep).min() else panic("there's an input"),
+    arrivals: parts.flat_map(part => part.arrivals),
+  }
+
+  files = copy Fs.files
+  create(
+    whole.folder(),
+    parts.map(part => part.folder()),
+    options,
+  ) catch pool.NeedsDiscarded(refusal) {
+    label = Label.from_name(refusal.category) else panic("a refusal names a category")
+    expect parts.any(
+      part => part.folder().display() == refusal.input and part.falls_short(whole, label)
+    )
+    expect Fs.files == files
+    return none
+  }
+
+  expect not parts.any(part => Label.all.any(label => part.falls_short(whole, label)))
+  expect files.all((path, contents) => Fs.files.get(path) == contents)
+  expect io.list_names(whole.folder()).size <= 3
+  whole.expect_answers()
+  whole
+}
+
+// There are few IDs and payloads, so records often repeat.
+fn random_arrivals(edit rng: random.Rng, count: Size) -> List<Arrival> {
+  List.filled_by(count, _ => {
+    id = rng.below(60)
+    label = if rng.below(5) == 0 { Label.sit } else { Label.walk }
+    Arrival { label, priority: u64(id * 37 % 101), id, payload: rng.below(3) }
+  })
+}
+
+// A keep above 8 lets single records wait unranked, so that discarded ones are still on disk.
+test "combines match the model, however their inputs are grouped and added to" (seed: u64) {
+  var rng = random.new(seed), stores = List<Model>()
+  for rig in 0..3 {
+    var model = new_store("rig-{rig}", 1 + rng.below(18))
+    for count in [rng.below(40), 1, 1] {
+      model.add(random_arrivals(edit rng, count), compacts: rng.below(5) == 0)
+    }
+
+    stores.push(model)
+  }
+
+  for turn in 0..6 {
+    rng.shuffle(edit stores)
+    options = Options { keep: SampleSize.of(rng.below(30) - 5), runs_per_merge: 1 + rng.below(6) }
+
+    var whole = combined("whole-{turn}", stores[..1 + rng.below(3)], options) else continue
+    if rng.below(2) == 0 {
+      count = rng.below(4)
+      whole.add(random_arrivals(edit rng, count), compacts: rng.below(2) == 0)
+      whole.expect_answers()
+    }
+
+    stores.push(whole)
+  }
+}
+
+// The IDs from 10 to 19 share a priority, and so on.
+fn tied_arrivals(ids: [Int]) -> List<Arrival> {
+  ids.map(id => Arrival { label: :walk, priority: u64(id / 10), id, payload: 0 })
+}
+
+test "IDs break ties between priorities, in a combined sample and in a refusal" {
+  (keep, runs_per_merge) = (each(1..=8), each(1, 64))
+  var a = new_store("a", each(2, 3)), b = new_store("b", 4)
+  a.add(tied_arrivals([10, 21, 23, 30]), compacts: true)
+  b.add(tied_arrivals([11, 22, 24, 40, 50]), compacts: true)
+
+  found = combined("whole", [a, b], Options { keep, runs_per_merge })
+  expect (found is not none) == (keep <= 2 * a.keep)
+  var whole = found else return
+  for again in 1..=8 {
+    _ = combined("again-{again}", [whole], Options { keep: again })
+  }
+
+  whole.add(tied_arrivals([12, 25]), compacts: true)
+  whole.expect_answers()
+}
+
+// The store can't tell whether it discarded 21 or 20. See the open question in NOTES.md.
+test "a record with the priority of a threshold is taken for the discarded one" {
+  var a = new_store("a", 1), b = new_store("b", 1)
+  a.add(tied_arrivals([10, 21]), compacts: true)
+  b.add(tied_arrivals([20]), compacts: true)
+  expect create("whole", ["a", "b"], Options { keep: 2 }) fails pool.NeedsDiscarded {
+    input: "a",
+    ..,
+  }
+}
