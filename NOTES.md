@@ -67,7 +67,7 @@
   the first version wrote, with one seed and number. `compact` replaces such runs.
 - The first version's build says that a store is damaged once a later one has added a run.
 - `stored` in `stats` can be above `--keep`, since it includes repeats and records not yet ranked.
-- An unfinished combine has `manifest.combining` in place of a manifest. Other commands exit with 2 there.
+- An unfinished combine has `manifest.combining` in place of a manifest. Other commands find no store.
   Any `combine` into that folder starts it afresh, unless other files have been put in it.
 - A combine that's refused or fails removes what it wrote, and NEW itself if it made that folder. One
   that fails or is killed at its very end may leave NEW complete, and repeating it then exits with 2.

@@ -719,3 +719,92 @@ test "a mistake is reported ahead of a refusal" with scenarios {
     expect run_command("combine {arguments} --keep 9").exit_code == 2
   })
 }
+
+test "whatever fails, a combine happens completely or not at all" with scenarios {
+  with_tool(() => {
+    fill_rigs()
+    check_all_or_nothing("combine all a b --keep 4", reads: [
+      "export all -n 4 --counts /dev/stdout",
+    ])
+  })
+}
+
+// Leaves in "all" what a combine does that's killed just before its last step.
+fn leave_unfinished_combine() {
+  _ = output_of("combine all b")
+  main_host().run_function(() => {
+    io.rename("all/manifest", "all/manifest.combining") catch e { panic("{e}") }
+  })
+}
+
+test "whatever fails, a combine changes no input, and is complete or can be run again"
+    with scenarios {
+  (keep, is_second_try) = (each(4, 5), each(false, true))
+  command = "combine all a b --keep {keep}"
+  with_tool(() => {
+    fill_rigs()
+    if is_second_try { leave_unfinished_combine() }
+    outcome = run_command("combine reference a b --keep {keep}")
+    sample = run_command("export reference -n 4")
+    files = (files_in("a"), files_in("b"))
+
+    result = simulate(() => run_command(command))
+    if result.exit_code != 0 and run_command("add all").exit_code != 0 {
+      expect run_command("export all -n 1").exit_code == 2
+      expect run_command(command) == outcome
+    }
+
+    expect run_command("export all -n 4") == sample
+    expect (files_in("a"), files_in("b")) == files
+  })
+}
+
+test "a combine can overlap a writer of its input, or a rival for its folder" with scenarios {
+  other = each("add s in", "compact s", "combine all t", "init all --keep 9")
+  (first, second) = each(("combine all s t", other), (other, "combine all s t"))
+  with_tool(() => {
+    fill_store()
+    _ = output_of("init t --keep 4")
+    write_file("in", more_lines())
+    check_concurrent(
+      first,
+      second,
+      reads: ["export all -n 3 --counts /dev/stdout", "stats all"],
+      busy: ["another command"],
+    )
+  })
+}
+
+test "damage in an input stops a combine, which works once that's mended" with scenarios {
+  file = each("s/manifest", "s/run-3.summary", "s/run-3.bodies")
+  with_tool(() => {
+    fill_store()
+    _ = output_of("compact s")
+    whole = read_file_bytes(file) else panic("compact wrote run 3")
+
+    write_file(file, whole.reversed())
+    expect run_command("combine all s") == failure(4, "{file} is damaged")
+    main_host().edit_disk(disk => _ = disk.files.swap_remove(file))
+    expect run_command("combine all s") == failure(4, "{file} is damaged")
+    expect run_command("export all -n 1") == failure(2, "there's no store here")
+
+    write_file(file, whole)
+    _ = output_of("combine all s")
+    expect run_command("export all -n 3") == run_command("export s -n 3")
+  })
+}
+
+test "a combined store that has lost its manifest isn't taken for an unfinished one"
+    with scenarios {
+  with_tool(() => {
+    fill_rigs()
+    leave_unfinished_combine()
+    expect run_command("combine more all") == failure(2, "all: there's no store here")
+
+    _ = output_of("combine all a b")
+    main_host().edit_disk(disk => _ = disk.files.swap_remove("all/manifest"))
+    files = files_in("all")
+    expect run_command("combine all a b").exit_code == 2 and files_in("all") == files
+    expect run_command("stats all") == failure(4, "all/manifest is damaged")
+  })
+}

@@ -17,7 +17,6 @@ pub table Problem | message: Str {
   other_settings  | "there's a store here already, with other settings"
   busy            | "another command is writing to this store"
   exists          | "there's a store here already"
-  unfinished      | "there's no store here, only a combine that hasn't finished"
 }
 
 const manifest_name = "manifest"
@@ -160,7 +159,7 @@ pub fn load_manifest(folder: Path) -> Manifest {
   damaged = Damaged { file: path.display() }
   file = io.read(path) catch io.Error { reason: :missing | :not_folder, .. } {
     names = names_in(folder)
-    if names.has(draft_name) { fail Problem.unfinished }
+    if names.has(draft_name) { fail Problem.not_a_store }
     if not names.any(name => runs.number_in(name) is not none) { fail Problem.not_a_store }
 
     // A store has its manifest before its first run, but both may have been made since that read.

@@ -20,7 +20,7 @@ fn create_with_a_run() {
 test "a draft is no store until it's finished, and then has only its last run" {
   create_from_draft("s", 7, 3, (edit draft) => {
     _ = write_run(edit draft)
-    expect load_manifest("s") fails Problem.unfinished
+    expect load_manifest("s") fails Problem.not_a_store
     write_run(edit draft)
   })
 
@@ -42,7 +42,7 @@ test "a draft that fails leaves nothing but a folder that was there before" {
 test "a killed draft takes no lines, and is cleared away even if it has filled the disk" {
   Fs.write_file("s/{draft_name}", "")
   Fs.write_file("s/run-4.bodies", "x".repeat(20_000))
-  expect Store.open("s") fails Problem.unfinished
+  expect Store.open("s") fails Problem.not_a_store
   expect create("s", 7, 3) fails Problem.not_empty
 
   Fs.free_bytes = 0
