@@ -1,4 +1,5 @@
 // These tests run the real main on a simulated machine.
+import file_details
 import io
 import unix { SignalKind }
 import server/scenarios {
@@ -806,5 +807,30 @@ test "a combined store that has lost its manifest isn't taken for an unfinished 
     files = files_in("all")
     expect run_command("combine all a b").exit_code == 2 and files_in("all") == files
     expect run_command("stats all") == failure(4, "all/manifest is damaged")
+  })
+}
+
+test "an input may be read-only, or in the middle of an add" with scenarios {
+  with_tool(() => {
+    fill_rigs()
+    _ = output_of("combine earlier a b")
+    main_host().run_function(() => {
+      {
+        for name in io.list_names("a") { file_details.chmod("a/{name}", 0o444) }
+        file_details.chmod("a", 0o555)
+      } catch e {
+        panic("{e}")
+      }
+    })
+
+    expect run_command("compact a").exit_code == 2
+    adding = start_command("add b")
+    adding.type_text("sit\t8\tnot saved yet\n")
+    wait(1s)
+    expect run_command("combine all a b") == CommandResult {}
+    expect run_command("export all -n 2") == run_command("export earlier -n 2")
+
+    adding.close_input()
+    expect adding.wait_for_exit(1s) == 0
   })
 }

@@ -42,12 +42,15 @@ def peaks(keep, payload):
     found = {
         "add, to fill the sample": peak_of("add store --memory 4M", lines(0, keep)),
         "export, above --keep": export(keep + 1),
+        "combine, above --keep": peak_of(f"combine enlarged store --keep {keep + 1}"),
         "add, to tighten it": peak_of("add store --memory 4M", lines(keep, keep * 3 // 2)),
         "export": export(keep),
+        "combine": peak_of("combine combined store"),
         "compact": peak_of("compact store"),
         "export, from one run": export(keep),
     }
-    shutil.rmtree("store")
+    for store in "store", "enlarged", "combined":
+        shutil.rmtree(store)
     return found
 
 
