@@ -6,16 +6,16 @@ import ./records { Record }
 import ./runs { Cursor, EntryReader, RecordReader, Run, Writer }
 import ./sampling { is_ascending }
 
-// The records for each run number and category, with any tail that has been dropped since.
-pub spec type Contents { sections: SpecMap<(Size, Text), List<Record>> }
+// The records for each run's key and category, with any tail that has been dropped since.
+pub spec type Contents { sections: SpecMap<((Size, u32), Text), List<Record>> }
 
 // A list that's out of order counts as empty, so no `Contents` matches a run that is.
-pub spec fn Contents.section(self, run_number: Size, category: Str) -> [Record] {
+pub spec fn Contents.section(self, run_key: (Size, u32), category: Str) -> [Record] {
   opaque
 
   claim is_ascending(result)
 
-  found = @sections.get((run_number, category)) else return []
+  found = @sections.get((run_key, category)) else return []
   if is_ascending(found) { found } else { [] }
 }
 
@@ -30,7 +30,7 @@ pub spec fn Contents.match_files(self) -> Bool {
     }
     and every Writer.finish(writer) returned _ {
       every category: Text {
-        @section(writer.run.number, category) == writer.written(category)
+        @section(writer.run.key(), category) == writer.written(category)
       }
     }
 }
@@ -38,7 +38,7 @@ pub spec fn Contents.match_files(self) -> Bool {
 pub spec fn Contents.live(self, run: Run, category: Str) -> [Record] {
   claim is_ascending(result)
 
-  @section(run.number, category).first_items(run.live_count(category))
+  @section(run.key(), category).first_items(run.live_count(category))
 }
 
 // A category's live records in all of these runs, with their repeats.
@@ -55,18 +55,18 @@ pub spec fn Contents.stored(self, listed: [Run], category: Str) -> [Record] {
 pub spec fn Contents.unread(self, cursor: Cursor) -> [Record] {
   claim is_ascending(result)
 
-  live = @section(cursor.run_number, cursor.category).first_items(cursor.end)
+  live = @section(cursor.run_key, cursor.category).first_items(cursor.end)
   live[min(cursor.at, live.size)..]
 }
 
 pub spec fn Contents.last_read(self, cursor: Cursor) -> Record? {
-  @section(cursor.run_number, cursor.category).get(cursor.at - 1)
+  @section(cursor.run_key, cursor.category).get(cursor.at - 1)
 }
 
 // The same runs, with the same live records of this category.
 pub spec fn are_alike(first: [Run], second: [Run], category: Str) -> Bool {
   first.size == second.size and every i, run in first {
-    run.number == second[i].number and run.live_count(category) == second[i].live_count(category)
+    run.key() == second[i].key() and run.live_count(category) == second[i].live_count(category)
   }
 }
 

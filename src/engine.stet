@@ -158,13 +158,13 @@ fn Engine.seal(edit self) {
 fn write_batch(edit writer: runs.Writer, edit batch: Map<Text, List<Record>>) {
   proved require writer.added.is_empty() and every name: Text { writer.written(name).is_empty() }
   claim if succeeds {
-    writer.run.number == old writer.run.number and every name: Text {
+    writer.run.key() == (old writer).run.key() and every name: Text {
       is_whole(writer.written(name), (old batch).get(name) else [])
     }
   }
 
   for name, edit arrivals in batch {
-    invariant writer.added.is_empty() and writer.run.number == old writer.run.number
+    invariant writer.added.is_empty() and writer.run.key() == (old writer).run.key()
     invariant every other: Text {
       _rest.has(other) or is_whole(writer.written(other), (old batch).get(other) else [])
     }
@@ -176,7 +176,7 @@ fn write_batch(edit writer: runs.Writer, edit batch: Map<Text, List<Record>>) {
 
 fn add_sorted(edit writer: runs.Writer, take arrivals: List<Record>) {
   proved require writer.added.is_empty()
-  claim writer.run.number == old writer.run.number
+  claim writer.run.key() == (old writer).run.key()
     and every other: Text { writer.written(other) == (old writer).written(other) }
   claim if succeeds { is_whole(writer.added, arrivals) }
 
@@ -240,7 +240,7 @@ fn Engine.rewrite(edit self, chosen: [Run]) {
 
 fn write_merged(edit writer: runs.Writer, open_runs: [OpenRun], names: [Text]) {
   proved require writer.added.is_empty()
-  claim if succeeds { writer.run.number == old writer.run.number }
+  claim if succeeds { writer.run.key() == (old writer).run.key() }
 
   // Each of these categories gets every live record of the runs, once.
   claim every contents: Contents {
@@ -264,7 +264,7 @@ fn write_merged(edit writer: runs.Writer, open_runs: [OpenRun], names: [Text]) {
 
 fn add_merged(edit writer: runs.Writer, open_runs: [OpenRun], name: Str) {
   proved require writer.added.is_empty()
-  claim writer.run.number == old writer.run.number
+  claim writer.run.key() == (old writer).run.key()
     and every other: Text { writer.written(other) == (old writer).written(other) }
   claim every contents: Contents {
     if succeeds and contents.match_files() {

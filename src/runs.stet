@@ -32,6 +32,9 @@ pub data Run {
   stamp: u32 = 0,  // random, so that another store's run of this number fails its checksums
 }
 
+// What tells a run from all others, including those of other stores.
+pub fn Run.key(self) -> (Size, u32) { (@number, @stamp) }
+
 pub fn summary_name(number: Size) -> Text { "run-{number}.summary" }
 pub fn bodies_name(number: Size) -> Text { "run-{number}.bodies" }
 
@@ -117,7 +120,7 @@ pub fn Writer.add(edit self, record: Record) {
 pub fn Writer.end_section(edit self, category: Str) {
   require not @run.sections.has(category)
   claim if succeeds {
-    @added.is_empty() and @run.number == old @run.number and every name: Text {
+    @added.is_empty() and @run.key() == (old @run).key() and every name: Text {
       @written(name) == if name == category { old @added } else { (old self).written(name) }
     }
   }
@@ -195,7 +198,12 @@ pub fn Run.drop_tail(edit self, category: Str, live: Amount) {
 }
 
 // A reader's place in a section: it has given out the first `at` of the `end` live records.
-pub data Cursor { run_number: ProofOnly<Size>, category: ProofOnly<Text>, at: Size = 0, end: Size }
+pub data Cursor {
+  run_key: ProofOnly<(Size, u32)>,
+  category: ProofOnly<Text>,
+  at: Size = 0,
+  end: Size,
+}
 
 // Reads the entries of a section's live records, without touching their bodies.
 pub type EntryReader { summary: blocks.Reader, pub readonly cursor: Cursor }
@@ -207,7 +215,7 @@ pub fn OpenRun.entries(self, category: Str) -> EntryReader {
   EntryReader {
     summary: blocks.Reader(@summary, @summary_salt, section.summary),
     cursor: Cursor {
-      run_number: proof_only(@run.number),
+      run_key: proof_only(@run.key()),
       category: proof_only(category),
       end: section.live.records,
     },

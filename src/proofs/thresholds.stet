@@ -3,7 +3,7 @@ part of thresholds
 
 spec fn are_reading(readers: [EntryReader], listed: [Run], category: Str) -> Bool {
   readers.size == listed.size and every i, reader in readers {
-    reader.cursor.run_number == listed[i].number
+    reader.cursor.run_key == listed[i].key()
       and reader.cursor.category == category
       and reader.cursor.end == listed[i].live_count(category)
       and reader.cursor.at <= reader.cursor.end
@@ -100,7 +100,7 @@ proof fn cuts_drop_the_surplus(
 ) {
   require cut.size == whole.size
   require every i, run in cut {
-    run.number == whole[i].number
+    run.key() == whole[i].key()
       and is_cut_at(contents.live(whole[i], category), run.live_count(category), first_surplus)
   }
 
@@ -123,7 +123,7 @@ spec fn has_made_cut(now: Manifest, was: Manifest, name: Str, cut: Cut) -> Bool 
     and now.threshold(name) == tighter(was.threshold(name), cut.first_surplus)
     and now.runs.size == was.runs.size
     and (every i, run in now.runs {
-      run.number == was.runs[i].number and run.live_count(name) == cut.live.get(i)?.records
+      run.key() == was.runs[i].key() and run.live_count(name) == cut.live.get(i)?.records
     })
     and every other: Text {
       other == name
