@@ -47,7 +47,7 @@ src/sampling.stet defines a sample, src/retention.stet says what a store has to 
 src/contents.stet states the proviso.
 - A store holds what it should: a count of every record that its engine was given, every such record
   below its category's threshold, and none that it wasn't given. A threshold always has `keep`
-  different priorities below it. This is true of a new store, and stays true of every manifest that
+  different records below it. This is true of a new store, and stays true of every manifest that
   the engine commits, through sealing, cutting tails and rewriting runs.
 - From such a store, an export writes exactly the lowest-priority records of all that arrived, in order
   and once each, for just the categories that were asked for.

@@ -4,11 +4,24 @@ import ./records { Priority, Record }
 import ./sampling { covers, is_below, is_lowest, is_whole, ranked, sample_of }
 
 // `held` has only records that arrived, and all of those that are below the threshold. A threshold
-// is the priority of one that arrived, with `keep` different ones below it.
-pub spec fn retains(held: [Record], arrived: [Record], threshold: Priority?, keep: Int) -> Bool {
+// is the priority of one that arrived.
+pub spec fn holds(held: [Record], arrived: [Record], threshold: Priority?) -> Bool {
   (every record in held { arrived.has(record) })
     and (every record in arrived { covers(held, record) or is_surplus(record, threshold) })
-    and if threshold is some(limit) { has_rank(limit, keep, arrived) }
+    and if threshold is some(limit) {
+      any record in arrived { record.priority == limit }
+    }
+}
+
+// A store's threshold also has `keep` different records below it.
+pub spec fn retains(held: [Record], arrived: [Record], threshold: Priority?, keep: Int) -> Bool {
+  holds(held, arrived, threshold)
+    and if threshold is some(limit) { has_below(limit, keep, arrived) }
+}
+
+// The population has at least `count` different records below this priority.
+pub spec fn has_below(priority: Priority, count: Int, population: [Record]) -> Bool {
+  count <= 0 or (ranked(population).get(count - 1) is some(last) and last.priority < priority)
 }
 
 pub spec fn is_surplus(record: Record, threshold: Priority?) -> Bool {
@@ -41,9 +54,9 @@ pub proof fn enough_is_retained(
   claim (ranked(arrived).size > keep) == (threshold is not none or ranked(held).size > keep)
 
   if threshold is some(limit) {
-    rank_is_a_position(limit, keep, arrived)
     lowest = ranked(arrived)[..keep]
     prove every record in lowest { record.priority < limit }
+    prove every record in lowest { covers(held, record) }
     prove every record in lowest { held.has(record) }
     prove is_lowest(lowest, held)
   } else {
@@ -51,7 +64,7 @@ pub proof fn enough_is_retained(
   }
 }
 
-proof fn rank_is_a_position(priority: Priority, rank: Int, population: [Record]) {
+pub proof fn rank_is_a_position(priority: Priority, rank: Int, population: [Record]) {
   require rank >= 0, has_rank(priority, rank, population)
   claim rank < ranked(population).size
   claim every i in 0..rank { ranked(population)[i].priority < priority }
@@ -65,17 +78,21 @@ proof fn rank_is_a_position(priority: Priority, rank: Int, population: [Record])
   }
 }
 
-pub proof fn rank_only_grows(priority: Priority, rank: Int, fewer: [Record], more: [Record]) {
-  about has_rank(priority, rank, fewer), has_rank(priority, rank, more)
+pub proof fn rank_only_grows(priority: Priority, count: Int, fewer: [Record], more: [Record]) {
+  about has_below(priority, count, fewer), has_below(priority, count, more)
 
-  require has_rank(priority, rank, fewer), every record in fewer { more.has(record) }
+  require has_below(priority, count, fewer), every record in fewer { more.has(record) }
 
-  claim has_rank(priority, rank, more)
+  claim has_below(priority, count, more)
 
-  if rank > 0
-      and fewer.first_where(
-        lower => lower.priority < priority and has_rank(lower.priority, rank - 1, fewer)
-      ) is some(lower) {
-    rank_only_grows(lower.priority, rank - 1, fewer, more)
-  }
+  if count > 0 { more_records_rank_lower(fewer, more, count - 1) }
+}
+
+// More records can only lower the one that's at a given position.
+pub proof fn more_records_rank_lower(fewer: [Record], more: [Record], at: Int) {
+  require 0 <= at < ranked(fewer).size, every record in fewer { more.has(record) }
+  claim at < ranked(more).size and not is_below(ranked(fewer)[at], ranked(more)[at])
+
+  if at > 0 { more_records_rank_lower(fewer, more, at - 1) }
+  prove covers(ranked(more), ranked(fewer)[at])
 }

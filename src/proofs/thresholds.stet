@@ -149,6 +149,7 @@ proof fn a_right_cut_is_safe(
     if was.retains(contents, name, arrived) { now.retains(contents, name, arrived) }
   } by {
     if cut.first_surplus is some(surplus) {
+      retention.rank_is_a_position(surplus, was.keep, contents.stored(was.runs, name))
       retention.rank_only_grows(surplus, was.keep, contents.stored(was.runs, name), arrived)
     }
   }
