@@ -1,8 +1,13 @@
 // Finds where a store's discarded records begin, and whether a larger sample would reach them.
-import ./manifest { SampleSize }
+part proofs/discards
+
+import ./contents { Contents }
+import ./manifest { Manifest, SampleSize }
 import ./merge { Merge }
 import ./records { Priority, Record }
+import ./retention { is_surplus }
 import ./runs { OpenRun }
+import ./sampling { covers, ranked }
 import ./store { Snapshot }
 
 // Where a record comes in a sample's order. If only its priority is known, the ID is empty, which
@@ -15,12 +20,53 @@ fn Place.is_above(self, record: Record) -> Bool {
   if @priority != record.priority { @priority > record.priority } else { @id > record.id }
 }
 
+// Where each category's discarded records begin. One that has discarded nothing is left out.
+pub fn first_places(snapshot: Snapshot) -> Map<Text, Place> {
+  claim every contents: Contents {
+    every name: Text {
+      if succeeds and contents.match_files() {
+        is_first(result.get(name), snapshot.manifest, contents, name)
+      }
+    }
+  }
+
+  var places = Map<Text, Place>()
+  for name, _ in snapshot.manifest.categories {
+    invariant every other: Text {
+      if places.has(other) {
+        snapshot.manifest.categories.has(other) and not _rest.has(other)
+      }
+    }
+
+    invariant every contents: Contents {
+      every other: Text {
+        if contents.match_files() and not _rest.has(other) {
+          is_first(places.get(other), snapshot.manifest, contents, other)
+        }
+      }
+    }
+
+    if first_place(snapshot, name) is some(place) { places[name] = place }
+  }
+
+  places
+}
+
 // The place of the record that follows the category's lowest `keep`. It may still be in a run, if
 // records have come in since the last ranking. Otherwise it's the one that set the threshold.
-pub fn first_in(snapshot: Snapshot, name: Str) -> Place? {
+fn first_place(snapshot: Snapshot, name: Str) -> Place? {
+  claim every contents: Contents {
+    if succeeds and contents.match_files() { is_first(result, snapshot.manifest, contents, name) }
+  }
+
   category = snapshot.manifest.category(name)
   var merge = Merge(snapshot.runs, name), count = 0
   while merge.next() is some(record) and category.admits(record.priority) {
+    invariant count == merge.given.size and count <= snapshot.manifest.keep
+    invariant every contents: Contents {
+      if contents.match_files() { merge.is_sound(contents) }
+    }
+
     if count == snapshot.manifest.keep { return Place { priority: record.priority, id: record.id } }
     count += 1
   }
@@ -30,8 +76,21 @@ pub fn first_in(snapshot: Snapshot, name: Str) -> Place? {
 
 // Whether the runs have `size` different records of the category below this place.
 pub fn has_enough_below(open_runs: [OpenRun], name: Str, place: Place, size: SampleSize) -> Bool {
+  claim every contents: Contents {
+    if succeeds and contents.match_files() {
+      result
+        == (ranked(contents.stored(runs.listing(open_runs), name)).get(size - 1) is some(last)
+          and place.is_past(last))
+    }
+  }
+
   var merge = Merge(open_runs, name)
-  for _ in 0..size {
+  for count in 0..size {
+    invariant count == merge.given.size and every record in merge.given { place.is_past(record) }
+    invariant every contents: Contents {
+      if contents.match_files() { merge.is_sound(contents) }
+    }
+
     record = merge.next() else return false
     if not place.is_above(record) { return false }
   }

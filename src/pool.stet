@@ -1,11 +1,16 @@
 // The records and counts of several stores, taken as one. A store holds every record that's below
 // its threshold, so together they hold every one that's below the lowest of their thresholds.
+part proofs/pool
+
 import ./categories { Category }
+import ./contents { Contents }
 import ./discards { Place }
-import ./manifest { SampleSize }
+import ./manifest { Manifest, SampleSize }
 import ./merge { Merge }
-import ./records { Priority }
+import ./records { Priority, Record }
+import ./retention { has_below, holds, is_surplus, tighter }
 import ./runs { OpenRun }
+import ./sampling { covers, is_below, ranked }
 import ./store { Draft, Snapshot }
 
 pub data NeedsDiscarded { input: Text, category: Text, keep: SampleSize }
@@ -19,27 +24,116 @@ pub type Pool {
   lowest_discards: Map<Text, Discard> = Map(),  // by category, of the inputs that keep fewer
 }
 
-pub fn Pool.new(keep: SampleSize) -> Pool { Pool { keep } }
+pub fn Pool.new(keep: SampleSize) -> Pool {
+  claim result.keep == keep and every contents: Contents {
+    every name: Text { result.share(contents, name).is_right([], []) }
+  }
+
+  Pool { keep }
+}
 
 pub fn Pool.add(edit self, input: Str, take snapshot: Snapshot) {
-  for name, category in snapshot.manifest.categories {
-    @categories.get_or_insert(name, Category()).absorb(category)
-
-    // An input that keeps enough has a whole sample of its own below any record that it discarded.
-    if snapshot.manifest.keep < @keep
-        and discards.first_in(snapshot, name) is some(place)
-        and not (@lowest_discards.get(name) is some(lowest) and lowest.place <= place) {
-      @lowest_discards[name] = Discard { place, input }
+  // The pool still has all that it should, with this input's arrivals and discards added.
+  claim every contents: Contents {
+    every name: Text {
+      if succeeds and contents.match_files() {
+        has_joined(
+          @share(contents, name),
+          (old self).share(contents, name),
+          snapshot.manifest,
+          contents,
+          name,
+        )
+      }
     }
   }
 
+  spec start = self
+  spec manifest = snapshot.manifest
+
+  // An input that keeps enough has a whole sample of its own below any record that it discarded.
+  places = if snapshot.manifest.keep < @keep {
+    discards.first_places(snapshot)
+  } else {
+    Map<Text, Place>()
+  }
+
+  note_discards(edit @lowest_discards, input, places)
+  absorb_all(edit @categories, snapshot.manifest.categories)
   @runs.append(snapshot.into_runs())
+  prove identical(runs.listing(@runs), runs.listing(start.runs) + manifest.runs)
+  prove every contents: Contents {
+    every name: Text {
+      @share(contents, name).held
+        == start.share(contents, name).held + contents.stored(manifest.runs, name)
+    }
+  }
+
+  prove every contents: Contents {
+    every name: Text {
+      if contents.match_files() {
+        has_joined(@share(contents, name), start.share(contents, name), manifest, contents, name)
+      }
+    }
+  } by {
+    joining_is_safe(
+      @share(contents, name),
+      start.share(contents, name),
+      manifest,
+      contents,
+      name,
+      places.get(name),
+    )
+  }
+}
+
+fn note_discards(edit lowest: Map<Text, Discard>, input: Str, places: Map<Text, Place>) {
+  claim every name: Text {
+    lowest.get(name)?.place == lower((old lowest).get(name)?.place, places.get(name))
+  }
+
+  for name, place in places {
+    if lowest.get(name) is some(discard) and discard.place <= place { continue }
+    lowest[name] = Discard { place, input }
+  }
+}
+
+fn absorb_all(edit categories: Map<Text, Category>, others: Map<Text, Category>) {
+  claim every name: Text {
+    (categories.get(name)?.seen else 0)
+        == ((old categories).get(name)?.seen else 0) + (others.get(name)?.seen else 0)
+      and categories.get(name)?.threshold
+        == tighter((old categories).get(name)?.threshold, others.get(name)?.threshold)
+  }
+
+  for name, other in others { categories.get_or_insert(name, Category()).absorb(other) }
 }
 
 // This has to wait for the last input, whose records may fill the sample below the others'
 // discards.
 pub fn Pool.approve(self) {
+  // An approved pool is like a store that saw it all, and its samples have nothing that was
+  // discarded.
+  claim every contents: Contents {
+    every name: Text {
+      if succeeds and contents.match_files() { @share(contents, name).is_complete() }
+    }
+  }
+
+  // A refusal names a category whose sample would reach the priority of a discarded record.
+  claim if fails NeedsDiscarded(refusal) {
+    every contents: Contents {
+      if contents.match_files() { @share(contents, refusal.category).needs_a_discard() }
+    }
+  }
+
   for category, discard in @lowest_discards {
+    invariant every contents: Contents {
+      every name: Text {
+        if contents.match_files() and not _rest.has(name) { @share(contents, name).has_enough() }
+      }
+    }
+
     if not discards.has_enough_below(@runs, category, discard.place, @keep) {
       fail NeedsDiscarded { input: discard.input, category, keep: @keep }
     }
@@ -48,11 +142,56 @@ pub fn Pool.approve(self) {
 
 // Replaces the pool's runs with one in the draft, which has only what a sample can need.
 pub fn Pool.merge_into(edit self, edit draft: Draft) {
+  claim every contents: Contents {
+    every name: Text {
+      if succeeds and contents.match_files() {
+        @share(contents, name).can_replace((old self).share(contents, name))
+      }
+    }
+  }
+
+  spec start = self
   merged = draft.replace_run((edit writer) => {
     write_lowest(edit writer, edit @categories, @runs, @keep)
   })
 
   @runs = [merged]
+  prove every contents: Contents {
+    every name: Text {
+      @share(contents, name).held == contents.live(@runs[0].run, name)
+    }
+  }
+
+  prove every contents: Contents {
+    every name: Text {
+      if contents.match_files() {
+        last runs.Writer.finish(writer) returned _
+          and @share(contents, name).held == writer.written(name)
+      }
+    }
+  }
+
+  prove every contents: Contents {
+    every name: Text {
+      if contents.match_files() and start.categories.has(name) {
+        is_trim_of(
+          @share(contents, name).held,
+          @share(contents, name).threshold,
+          start.share(contents, name).held,
+          start.share(contents, name).threshold,
+          @keep,
+        )
+      }
+    }
+  }
+
+  prove every contents: Contents {
+    every name: Text {
+      if contents.match_files() {
+        is_merge_of(@share(contents, name), start.share(contents, name))
+      }
+    }
+  }
 }
 
 fn write_lowest(
@@ -61,7 +200,45 @@ fn write_lowest(
   open_runs: [OpenRun],
   keep: SampleSize,
 ) {
+  proved require writer.added.is_empty() and every name: Text { writer.written(name).is_empty() }
+  claim every name: Text {
+    categories.get(name)?.seen == (old categories).get(name)?.seen
+  }
+
+  claim every contents: Contents {
+    every name: Text {
+      if succeeds and contents.match_files() and categories.has(name) {
+        is_trim_of(
+          writer.written(name),
+          categories.get(name)?.threshold,
+          contents.stored(runs.listing(open_runs), name),
+          (old categories).get(name)?.threshold,
+          keep,
+        )
+      }
+    }
+  }
+
+  claim every name: Text {
+    if succeeds and not categories.has(name) { writer.written(name).is_empty() }
+  }
+
   for name, edit category in categories {
+    invariant writer.added.is_empty()
+    invariant every contents: Contents {
+      every other: Text {
+        if contents.match_files() and categories.has(other) and not _rest.has(other) {
+          is_trim_of(
+            writer.written(other),
+            categories.get(other)?.threshold,
+            contents.stored(runs.listing(open_runs), other),
+            (old categories).get(other)?.threshold,
+            keep,
+          )
+        }
+      }
+    }
+
     add_lowest(edit writer, edit category, open_runs, name, keep)
     writer.end_section(name)
   }
@@ -76,8 +253,29 @@ fn add_lowest(
   name: Str,
   keep: SampleSize,
 ) {
+  proved require writer.added.is_empty()
+  claim category.seen == old category.seen
+    and every other: Text { writer.written(other) == (old writer).written(other) }
+  claim every contents: Contents {
+    if succeeds and contents.match_files() {
+      is_trim_of(
+        writer.added,
+        category.threshold,
+        contents.stored(runs.listing(open_runs), name),
+        old category.threshold,
+        keep,
+      )
+    }
+  }
+
   var merge = Merge(open_runs, name), count = 0, highest: Priority = 0
   while merge.next() is some(record) {
+    invariant writer.added == merge.given and count == merge.given.size
+    invariant if merge.given.last() is some(last) { highest == last.priority }
+    invariant every contents: Contents {
+      if contents.match_files() { merge.is_sound(contents) }
+    }
+
     if not category.admits(record.priority) or (count >= keep and record.priority > highest) {
       return category.tighten(record.priority)
     }

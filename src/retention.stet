@@ -28,6 +28,10 @@ pub spec fn is_surplus(record: Record, threshold: Priority?) -> Bool {
   threshold is some(limit) and record.priority >= limit
 }
 
+pub spec fn tighter(first: Priority?, second: Priority?) -> Priority? {
+  if first is some(a) and second is some(b) { min(a, b) } else { first else second }
+}
+
 // The population has this priority, and at least `rank` different ones below it.
 pub spec fn has_rank(priority: Priority, rank: Int, population: [Record]) -> Bool {
   decreases max(rank, 0)
@@ -95,4 +99,58 @@ pub proof fn more_records_rank_lower(fewer: [Record], more: [Record], at: Int) {
 
   if at > 0 { more_records_rank_lower(fewer, more, at - 1) }
   prove covers(ranked(more), ranked(fewer)[at])
+}
+
+// Below the threshold, a record has the same position among those held as among all that arrived.
+pub proof fn ranks_agree(held: [Record], arrived: [Record], threshold: Priority?, at: Int) {
+  require holds(held, arrived, threshold), at >= 0
+  claim if ranked(held).get(at) is some(record) and not is_surplus(record, threshold) {
+    ranked(arrived).get(at) == record
+  }
+
+  claim if ranked(arrived).get(at) is some(record) and not is_surplus(record, threshold) {
+    ranked(held).get(at) == record
+  }
+
+  if at < ranked(held).size { more_records_rank_lower(held, arrived, at) }
+  if ranked(arrived).get(at) is some(last) and not is_surplus(last, threshold) {
+    lowest = ranked(arrived)[..at + 1]
+    prove every record in lowest { not is_surplus(record, threshold) }
+    prove every record in lowest { covers(held, record) }
+    prove every record in lowest { held.has(record) }
+    prove is_lowest(lowest, held)
+  }
+}
+
+// The first record that a store has discarded is still held, or else has the threshold's priority.
+pub proof fn first_discard_is_known(
+  held: [Record],
+  arrived: [Record],
+  threshold: Priority?,
+  keep: Int,
+) {
+  about retains(held, arrived, threshold, keep), ranked(held)
+
+  require retains(held, arrived, threshold, keep), keep >= 1
+
+  claim if ranked(held).get(keep) is some(record) and not is_surplus(record, threshold) {
+    ranked(arrived).get(keep) == record
+  } else {
+    ranked(arrived).get(keep)?.priority == threshold
+  }
+
+  ranks_agree(held, arrived, threshold, keep)
+}
+
+// Two stores together hold all that's below the tighter of their thresholds.
+pub proof fn holdings_add_up(
+  held: [Record],
+  arrived: [Record],
+  threshold: Priority?,
+  other_held: [Record],
+  other_arrived: [Record],
+  other_threshold: Priority?,
+) {
+  require holds(held, arrived, threshold), holds(other_held, other_arrived, other_threshold)
+  claim holds(held + other_held, arrived + other_arrived, tighter(threshold, other_threshold))
 }

@@ -7,7 +7,7 @@ part proofs/thresholds
 import ./contents { Contents, are_alike }
 import ./manifest { Manifest, SampleSize }
 import ./records { Priority, Record }
-import ./retention { has_rank, is_surplus }
+import ./retention { has_rank, is_surplus, tighter }
 import ./runs { Amount, Entry, EntryReader, OpenRun, Run }
 
 // Goes through priorities from the lowest up, and keeps the first `keep` different ones.

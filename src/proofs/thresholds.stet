@@ -111,10 +111,6 @@ proof fn cuts_drop_the_surplus(
   )
 }
 
-spec fn tighter(first: Priority?, second: Priority?) -> Priority? {
-  if first is some(a) and second is some(b) { min(a, b) } else { first else second }
-}
-
 // `now` is `was` with this cut made in one category.
 spec fn has_made_cut(now: Manifest, was: Manifest, name: Str, cut: Cut) -> Bool {
   now.keep == was.keep
