@@ -1,4 +1,5 @@
 // Makes one store from several.
+import io
 import ./inputs { Folders, Mistake }
 import ./manifest { Manifest, SampleSize }
 import ./pool { Pool }
@@ -14,6 +15,10 @@ pub data Options {
 }
 
 pub fn create(target: Path, folders: Folders, options: Options) {
+  // There's no store until a pool has been approved, and no input joins it after that.
+  claim before io.rename(_, _, _) { Pool.approve returned _ }
+  claim before Pool.add(_, _, _) { Pool.approve never called }
+
   var totals = inputs.check(target, folders, options.drops_sources)
   (seed, keep) = (totals.seed, options.keep else totals.smallest_keep)
   store.create_from_draft(target, seed, keep, (edit draft) => {

@@ -15,6 +15,16 @@ pub fn create_from_draft<E>(
   keep: SampleSize,
   fill: fn(edit Draft) -> Manifest fails E | io.Error,
 ) {
+  // There's no store until both the mark and the finished manifest have been saved.
+  claim before io.rename(_, _, _) {
+    Draft.save.calls.size == 2 and Draft.save never failed
+  } except [fill]
+
+  // Nothing is removed from a folder that has more than a draft in it, or once it may be a store.
+  claim before io.remove(_, _) { obstacle_among returned none and io.rename never called } except [
+    fill,
+  ]
+
   is_new_folder = not io.exists(folder)
   io.make_folders(folder)
   var draft = Draft {
@@ -41,6 +51,12 @@ pub fn create_from_draft<E>(
 
 // Why a folder with these names in it can't take a draft.
 fn obstacle_among(names: [Text]) -> Problem? {
+  // Without a draft's mark, only the temporary files of a save are ever given up.
+  claim if result is none {
+    not names.has(manifest_name)
+      and (names.has(draft_name) or every name in names { file_trees.is_unfinished(name) })
+  }
+
   if names.has(manifest_name) { return :exists }
   is_draft = names.has(draft_name)
   for name in names {

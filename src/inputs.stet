@@ -49,6 +49,8 @@ pub fn Totals.progress_by_source(self) -> Map<Text, Progress> {
 // Finds the mistakes before anything is written. The totals that it returns have the settings, but
 // no counts, since an input may be saved again before its records are read.
 pub fn check(target: Path, folders: Folders, drops_sources: Bool) -> Totals {
+  claim never uses files except [files.read]
+
   for at, folder in folders {
     if folders[..at].first_where(earlier => io.is_same_file(earlier, folder)) is some(earlier) {
       fail Mistake(folder, "it's already an input, as {earlier.display()}")
@@ -76,5 +78,7 @@ fn load_manifest(folder: Path) -> Manifest {
 }
 
 pub fn open(folder: Path) -> Snapshot {
+  claim never uses files except [files.read]
+
   Snapshot.open(folder) catch store.Problem(problem) { fail Mistake(folder, problem.message) }
 }
