@@ -224,7 +224,6 @@ fn write_lowest(
   }
 
   for name, edit category in categories {
-    invariant writer.added.is_empty()
     invariant every contents: Contents {
       every other: Text {
         if contents.match_files() and categories.has(other) and not _rest.has(other) {

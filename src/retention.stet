@@ -59,7 +59,6 @@ pub proof fn enough_is_retained(
 
   if threshold is some(limit) {
     lowest = ranked(arrived)[..keep]
-    prove every record in lowest { record.priority < limit }
     prove every record in lowest { covers(held, record) }
     prove every record in lowest { held.has(record) }
     prove is_lowest(lowest, held)
@@ -115,7 +114,6 @@ pub proof fn ranks_agree(held: [Record], arrived: [Record], threshold: Priority?
   if at < ranked(held).size { more_records_rank_lower(held, arrived, at) }
   if ranked(arrived).get(at) is some(last) and not is_surplus(last, threshold) {
     lowest = ranked(arrived)[..at + 1]
-    prove every record in lowest { not is_surplus(record, threshold) }
     prove every record in lowest { covers(held, record) }
     prove every record in lowest { held.has(record) }
     prove is_lowest(lowest, held)

@@ -92,6 +92,8 @@ fn find_cut(open_runs: [OpenRun], category: Str, keep: SampleSize) -> Cut {
 
     prove are_reading(readers, listed, category)
     prove have_passed(readers, heads.items() + [head], live)
+
+    // The heap gave up its lowest head.
     prove is_minimum(head, heads.items(), is_earlier)
     proof head_is_next(head, heads.items(), readers, live, listed, category)
     if not ranking.keeps(head.entry.priority) {

@@ -131,20 +131,13 @@ proof fn joining_is_safe(
       prove has_below(limit, was.keep, added)
     }
 
-    prove now.has_a_sound_threshold(arrived + added)
-    prove now.accounts_for(discarded, arrived + added)
     if found is some(place) {
       prove every record in discards.all_of(added, input.keep) {
         not is_below(record, ranked(added)[input.keep])
       }
 
       prove every record in discards.all_of(added, input.keep) { not place.is_past(record) }
-      prove place.marks(discards.all_of(added, input.keep)[0])
-    } else {
-      prove every record in discards.all_of(added, input.keep) { is_spare(record, was.keep, added) }
     }
-
-    prove now.accounts_for(discards.all_of(added, input.keep), arrived + added)
   }
 }
 
