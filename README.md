@@ -14,6 +14,10 @@ $sampler export tmp/lab --size 2
 $sampler export tmp/lab --size 500 --category fall --out tmp/fall.tsv --counts tmp/counts.tsv
 $sampler export tmp/lab --size 1001   # refused
 $sampler stats tmp/lab
+
+$sampler init tmp/rig --keep 1000 --seed 7
+seq 1000001 2000000 | awk '{ print ($1 % 10 ? "walk" : "fall") "\t" $1 "\t1 2" }' | $sampler add tmp/rig
+$sampler combine tmp/both tmp/lab tmp/rig --keep 1500
 ```
 
 | Command | What it does |
@@ -22,11 +26,23 @@ $sampler stats tmp/lab
 | `add STORE [FILE]` | Reads records until the input ends or a signal comes. It saves whenever `--memory` (64M) of them are waiting, and after `--save-every` (10s). With `--source NAME`, adding the same input again takes only the lines that weren't saved yet |
 | `export STORE --size N` | Writes N records of each category, or of each `--category`, to standard output or `--out`. The counts of all that was seen go to standard error or `--counts`. It can run during an `add` |
 | `compact STORE` | Rewrites the store as one run with no surplus. `add` does enough of this by itself |
+| `combine NEW INPUT... [--keep N] [--drop-sources]` | Makes the store that would have come of adding every line that the inputs took. See below |
 | `stats STORE` | Prints the settings, and each category's count, stored records and threshold |
 
 It exits with 1 if `add` skipped a line, 2 for a wrong command or a failed read or write, 3 for a
-refused export, and 4 for a damaged store. An export that can't write its counts leaves its `--out`
-file as it was. [NOTES.md](NOTES.md) has the finer rules.
+refused export or combine, and 4 for a damaged store. An export that can't write its counts leaves its
+`--out` file as it was. [NOTES.md](NOTES.md) has the finer rules.
+
+### Combining stores
+The inputs need one seed. They're only read, so an `add` can go on meanwhile. NEW is a new or empty folder.
+- `--keep` defaults to the inputs' smallest. A larger one is refused if a category's N lowest records
+  include one that any input has discarded.
+- NEW takes over the inputs' sources. Two inputs can only share a source's name with `--drop-sources`,
+  which leaves NEW with none.
+- **A line that several inputs took is counted in each.** Its ID is in the sample only once, but `seen`
+  and `rejected` are plain sums, since only a source's name can show that lines were shared.
+- After any failure, NEW is either complete or not a store, and then the same command can be run again.
+  While it runs, it can need twice the room of its sample.
 
 ## How it works
 1. A record below its category's threshold waits in memory, and is then sealed into a sorted *run*
@@ -35,10 +51,15 @@ file as it was. [NOTES.md](NOTES.md) has the finer rules.
    below it. That's the new threshold, and each run's tail from there is dropped (src/thresholds.stet).
 3. A run that's mostly dropped tails is rewritten, and eight of a size are merged (src/compaction.stet).
 4. One atomic save of the manifest commits the runs, thresholds and counts together (src/store.stet).
+5. A combine pools its inputs' runs, a few dozen at a time, and merges their lowest records into one
+   (src/pool.stet). Its manifest has another name until all is on disk (src/drafts.stet).
 
 On a four-core machine, 50 million records (11 GB) became a 2 GB sample in about a minute, with 66 MB of
 memory, and exporting all of it took 3 s and 13 MB. Memory does grow with the longest line, and with
 the number of categories: 100,000 of them took 350 MB.
+
+Combining fifty stores (5.8 GB) took 1 s with their own keep, and 31 s for a 3.7 GB sample, in 15 MB of
+memory. Fifty stores with 100,000 categories each took 570 MB.
 
 ## How sure it is
 **Proved, provided that a run reads back as it was written**
@@ -57,6 +78,11 @@ src/contents.stet states the proviso.
 - Of the same records in any arrival order, a smaller sample is the start of a larger one, and two of
   one size are equal.
 - A new threshold leaves no live record at or above it.
+- A combine's pool of such stores, once approved, holds and counts what one store should that was given
+  all their records, whenever its runs were merged. Its samples have no record that an input discarded.
+- A pool is only refused for a category in which an input discarded a record, and fewer than `keep`
+  records have lower priorities than that one. Which input is named, and ties, are only tested. So are
+  combines that read two first-version runs with one number, which the proviso can't tell apart.
 
 **Proved outright**
 - Counting and tightening never loosen a threshold. A size up to `keep` is never refused as needing
@@ -68,6 +94,8 @@ src/contents.stet states the proviso.
 - When its input ends, can't be read or is stopped by a signal, `add` tries to save what it took.
 - The compactor only says that it's finished when no run is more than half dropped tails, by the
   manifest's own sizes. Repeats don't count.
+- Checking and opening a combine's inputs writes no file. NEW's manifest doesn't get its name until a
+  pool has been approved and the draft has been saved.
 
 **Where the proofs stop.** Each is about one step, and they begin at a record with its priority and
 end at the fields of a line. They don't say that a command finishes, or never panics. So these are
@@ -78,11 +106,14 @@ end at the fields of a line. They don't say that a command finishes, or never pa
   generated histories with repeats and ties, and the built program with a Python reference (test/kills.py).
 - Kills, power cuts and disk failures at each file operation, commands that overlap, that the right
   files are synced and removed, and that a store with the wrong manifest is left alone.
+- The rest of `combine`: its mistakes, sources and `rejected`, that it saves its pool, changes no input,
+  and leaves all of a store or none. Stores that are combined, added to and combined again are compared
+  with a model, and fifty with one store that took all their lines (test/combine.py).
 - What a failed export leaves, and that its outputs don't overwrite each other or the store
   (test/outputs.py).
 - That the files stay near the size of the sample. Replayed input can take several times as much.
-- That `add`, `export` and `compact` need at most 8 MB more memory for a sample that's 16 times as
-  large (test/memory.py, which can't see below about 14 MB).
+- That `add`, `export`, `compact` and `combine` need at most 8 MB more memory for a sample that's 16
+  times as large (test/memory.py, which can't see below about 14 MB).
 
 **Checked as it runs:** the checksum of every block and manifest that's read, the order of
 priorities in each run that's written and each ranking, and that a category with a threshold fills
