@@ -73,6 +73,13 @@ fn Model.expect_answers(self) {
   }
 }
 
+// `Fs.files` won't do, since it also has files that were removed lately.
+fn files_in(folders: [Text]) -> List<(Text, List<u8>)> {
+  folders.flat_map(folder => {
+    io.list_names("./{folder}").map(name => ("{folder}/{name}", io.read("./{folder}/{name}")))
+  })
+}
+
 // Combines the stores, and holds the outcome to the ticket's words. Returns none if it's refused.
 fn combined(name: Str, parts: [Model], options: Options) -> Model? {
   whole = Model {
@@ -81,7 +88,8 @@ fn combined(name: Str, parts: [Model], options: Options) -> Model? {
     arrivals: parts.flat_map(part => part.arrivals),
   }
 
-  files = copy Fs.files
+  folders = io.list_names(".")
+  files = files_in(folders)
   create(
     whole.folder(),
     parts.map(part => part.folder()),
@@ -91,12 +99,12 @@ fn combined(name: Str, parts: [Model], options: Options) -> Model? {
     expect parts.any(
       part => part.folder().display() == refusal.input and part.falls_short(whole, label)
     )
-    expect Fs.files == files
+    expect files_in(folders) == files and io.list_names(".") == folders
     return none
   }
 
   expect not parts.any(part => Label.all.any(label => part.falls_short(whole, label)))
-  expect files.all((path, contents) => Fs.files.get(path) == contents)
+  expect files_in(folders) == files
   expect io.list_names(whole.folder()).size <= 3
   whole.expect_answers()
   whole
