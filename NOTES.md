@@ -1,10 +1,7 @@
 # Notes
 
 ## Open questions about the spec
-- **What if a combine's last record has the priority of one whose ID is gone?** A threshold keeps a
-  discarded record's priority, but not its ID. Here the two are taken for one ID, so the combine is
-  refused. That's needless only if two IDs share all 64 bits of a priority and the discarded one sorts
-  last, and it's the one exception to rule 10. The alternative could give a wrong sample (rule 1).
+None.
 
 ## Rules that must always hold
 1. A category's sample is exactly its lowest-priority records, whatever order they came in and
@@ -19,7 +16,7 @@
 9. A combined store gives exactly the samples, counts and refusals of one store that saw everything,
    whatever the order or grouping of its inputs.
 10. A combine is refused when it would need a discarded record, and only then, whether or not its
-    inputs were compacted.
+    inputs were compacted. The one exception is for two IDs with one priority, below.
 11. A combine never changes an input, and never leaves part of a store that passes for a whole one.
 
 ## Other rules
@@ -67,6 +64,8 @@
   the first version wrote, with one seed and number. `compact` replaces such runs.
 - The first version's build says that a store is damaged once a later one has added a run.
 - `stored` in `stats` can be above `--keep`, since it includes repeats and records not yet ranked.
+- A threshold keeps a discarded record's priority, but not its ID. If a combine's last record has that
+  priority, the two are taken for one ID, and the combine is refused.
 - An unfinished combine has `manifest.combining` in place of a manifest. Other commands find no store.
   Any `combine` into that folder starts it afresh, unless other files have been put in it.
 - A combine that's refused or fails removes what it wrote, and NEW itself if it made that folder. One

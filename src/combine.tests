@@ -168,7 +168,7 @@ test "IDs break ties between priorities, in a combined sample and in a refusal" 
   whole.expect_answers()
 }
 
-// The store can't tell whether it discarded 21 or 20. See the open question in NOTES.md.
+// The store can't tell whether it discarded 21 or 20.
 test "a record with the priority of a threshold is taken for the discarded one" {
   var a = new_store("a", 1), b = new_store("b", 1)
   a.add(tied_arrivals([10, 21]), compacts: true)
