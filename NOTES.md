@@ -1,7 +1,10 @@
 # Notes
 
 ## Open questions about the spec
-None.
+- **What if a list leaves too few of the records that a category has kept?** The ticket has each category
+  still get `--size`, but if the next-lowest were discarded, rule 3 wins and the export is refused. So at a
+  `--size` equal to `--keep`, one listed record is enough. A store forgets the IDs that it discards, so it
+  refuses even if they're all listed too. Answering could give a short sample for a whole one (rule 1).
 
 ## Rules that must always hold
 1. A category's sample is exactly its lowest-priority records, whatever order they came in and
@@ -18,6 +21,8 @@ None.
 10. A combine is refused when it would need a discarded record, and only then, whether or not its
     inputs were compacted. The one exception is for two IDs with one priority, below.
 11. A combine never changes an input, and never leaves part of a store that passes for a whole one.
+12. No ID that `--exclude` lists is ever in the export. Rules 1 and 2 hold of the records that are left.
+13. The same records and the same list always give the same export, whatever the order of the list.
 
 ## Other rules
 - An ID that arrives twice in one category is one record, and appears once in a sample. If the copies'
@@ -36,6 +41,11 @@ None.
 - A store's `--keep` and `--seed` never change. `init` with the same ones succeeds and changes nothing.
 - A category with no more than `--keep` records is exported whole for any size that's large enough.
 - If one of the requested categories is refused, or has never been seen, nothing is exported.
+- Listed records count towards `--keep`. Only a category's lowest `--keep` can take their places, even if
+  higher ones are still on disk.
+- The list is read first, and held in memory. So it can be a pipe, a mistake in it is reported ahead of a
+  refusal or a damaged store, and an output that names the same file replaces it.
+- Only a list's first line with a tab is reported. Empty lines count towards its number.
 - A sample has its categories in the byte order of their names, each from its lowest priority up. IDs
   break ties. The same ID in two categories is two records.
 - A category is UTF-8, and neither it nor an ID is empty. A payload is any bytes but a line feed, and
