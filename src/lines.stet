@@ -9,7 +9,7 @@ pub table Problem   | message: Str {
   empty_id          | "the ID is empty"
 }
 
-const byte_order_mark: [u8] = [0xef, 0xbb, 0xbf]
+pub const byte_order_mark: [u8] = [0xef, 0xbb, 0xbf]
 
 // Reads a line that has no line feed. The payload is all that follows the second tab.
 pub fn parse(text: [u8]) -> Line {

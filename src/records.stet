@@ -6,6 +6,8 @@ pub type Priority = u64
 
 pub data Record { priority: Priority, id: List<u8>, payload: List<u8> }
 
+pub type Ids = Set<List<u8>>
+
 // Saved stores depend on this function, so it can never change.
 pub fn priority_of(id: [u8], seed: u64) -> Priority {
   var key = [u8(0); 16]
