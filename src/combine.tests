@@ -51,7 +51,7 @@ fn Model.add(edit self, arrivals: [Arrival], compacts: Bool) {
 
 // Returns none if the request is refused.
 fn exported(snapshot: Snapshot, label: Label, size: SampleSize) -> Text? {
-  sample = samples.approve(snapshot, [label.name], size) catch samples.NeedsDiscarded(_) {
+  sample = samples.approve(snapshot, [label.name], size, Set()) catch samples.NeedsDiscarded(_) {
     return none
   }
 

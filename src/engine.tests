@@ -16,9 +16,10 @@ fn new_engine(keep: SampleSize) -> Engine {
 }
 
 // Returns none if the request is refused.
-fn exported(category: Str, size: SampleSize) -> Text? {
+fn exported(category: Str, size: SampleSize, listed: [Id]) -> Text? {
+  excluded = Set.of(listed.map(id => "{id}".into_bytes()))
   snapshot = Snapshot.open("s")
-  sample = samples.approve(snapshot, [category], size) catch samples.NeedsDiscarded(_) {
+  sample = samples.approve(snapshot, [category], size, excluded) catch samples.NeedsDiscarded(_) {
     return none
   }
 
@@ -39,11 +40,16 @@ type Step = offer(List<Arrival>) | offer_and_save(List<Arrival>) | compact
 fn weak_priority(id: Id) -> Priority { u64((id - Int(id % 4 == 1)) * 37 % 101) }
 
 // The model remembers every arrival, and sorts them all for each request.
-fn model_sample(arrivals: [Arrival], label: Label, keep: Keep, size: Int) -> Text? {
+fn model_sample(arrivals: [Arrival], label: Label, keep: Keep, size: Int, listed: [Id]) -> Text? {
   own = arrivals.filter(arrival => arrival.label == label)
   ids = Set.of(own.map(arrival => arrival.id)).keys().sorted_by(id => (weak_priority(id), id))
-  if size > keep and ids.size > keep { return none }
-  ids.first_items(size)
+  if size > ids.first_items(keep).count(id => not listed.has(id)) and ids.size > keep {
+    return none
+  }
+
+  ids
+    .filter(id => not listed.has(id))
+    .first_items(size)
     .map(id => {
       payloads = own.filter(arrival => arrival.id == id).map(arrival => arrival.payload)
       "{label}\t{id}\t{payloads.max() else panic("the ID arrived")}\n"
@@ -51,14 +57,18 @@ fn model_sample(arrivals: [Arrival], label: Label, keep: Keep, size: Int) -> Tex
     .join("")
 }
 
-fn expect_model(arrivals: [Arrival], keep: Keep) {
+fn expect_model(arrivals: [Arrival], keep: Keep, listed: [Id]) {
   manifest = store.load_manifest("s")
   for label in Label.all {
     seen = arrivals.count(arrival => arrival.label == label)
     expect (manifest.categories.get(label.name)?.seen else 0) == seen
     if seen == 0 { continue }
     for size in [1, keep, keep + 1, 100] {
-      expect exported(label.name, size) == model_sample(arrivals, label, keep, size)
+      expect exported(label.name, size, []) == model_sample(arrivals, label, keep, size, [])
+    }
+
+    for size in 1..=keep + 1 {
+      expect exported(label.name, size, listed) == model_sample(arrivals, label, keep, size, listed)
     }
   }
 }
@@ -73,6 +83,7 @@ fn Engine.offer_all(edit self, arrivals: [Arrival]) {
 test "every sample, refusal and count matches a model, whatever the history" (
   keep: Keep,
   steps: List<Step>,
+  listed: List<Id>,
 ) {
   var engine = new_engine(keep), offered = List<Arrival>()
   for step in steps {
@@ -87,7 +98,7 @@ test "every sample, refusal and count matches a model, whatever the history" (
       :compact => engine.compact()
     }
 
-    expect_model(offered, keep)
+    expect_model(offered, keep, listed)
   }
 }
 
@@ -107,7 +118,8 @@ test "a long history of small saves matches the model" (keep: Keep, seed: u64) {
       engine.save()
     }
 
-    expect_model(offered, keep)
+    listed_count = rng.below(40)
+    expect_model(offered, keep, List.filled_by(listed_count, _ => Id(10 + rng.below(30))))
   }
 }
 

@@ -9,11 +9,13 @@ import unix { Stderr }
 import ./blocks { Damaged }
 import ./combine
 import ./engine { Engine }
+import ./exclusions
 import ./feed
 import ./inputs
 import ./manifest { SampleSize }
 import ./outputs
 import ./pool
+import ./records { Ids }
 import ./reports
 import ./samples
 import ./store { Snapshot, Store }
@@ -46,6 +48,7 @@ type Interval = Duration where it >= 0s, "can't be negative"
 data Export {
   size: SampleSize,      // how many records of each category
   category: List<Text>,  // export only this category; may be repeated
+  exclude: cli.File?,    // leave out the IDs in this file, which has one on each line
   out: cli.File?,        // where the sample goes (default: standard output)
   counts: cli.File?,     // where the counts go (default: standard error)
 }
@@ -86,6 +89,7 @@ Add is cli.Cli {
 Export is cli.Cli {
   size as "-n --size N"
   category as "-c --category NAME"
+  exclude as "--exclude FILE"
   out as "-o --out FILE"
   counts as "--counts FILE"
 }
@@ -137,8 +141,9 @@ fn export(folder: Path, options: Export) {
   counts = options.counts?.path()
   outputs.check(folder, out, counts)
 
+  excluded = if options.exclude is some(file) { exclusions.load(file.path()) } else { Ids() }
   snapshot = Snapshot.open(folder)
-  sample = samples.approve(snapshot, options.category, options.size)
+  sample = samples.approve(snapshot, options.category, options.size, excluded)
 
   // A saved sample only takes its name when the closure returns, so it's never there without its
   // counts. A stream has to end first, since its reader may not turn to the counts until then.
@@ -205,6 +210,8 @@ fn main() -> u8 {
         taken = changed.lines.with_noun("line", "lines")
         report(:failed, "the input doesn't begin with the {taken} that this source had before")
       }
+      exclusions.TabInLine(tab) =>
+        report(:failed, "{tab.file}: line {tab.line_number}: an ID can't have a tab")
       samples.UnknownCategory(unknown) =>
         report(:failed, "the store hasn't seen the category {unknown.name}")
       samples.NeedsDiscarded(refusal) => report(

@@ -834,3 +834,83 @@ test "an input may be read-only, or in the middle of an add" with scenarios {
     expect adding.wait_for_exit(1s) == 0
   })
 }
+
+// With seed 7, walk's lowest five IDs are 11, 1, 5, 9 and 3, so it has discarded 6.
+fn fill_lab() {
+  _ = output_of("init lab --keep 5 --seed 7")
+  _ = output_of(
+    "add lab",
+    "walk\t3\tw3\nwalk\t5\tw5\nfall\t4\tf4\nwalk\t1\tw1\nsit\t1\ts1\nwalk\t6\tw6\n"
+      + "fall\t1\tf1\nwalk\t11\tw11\nwalk\t9\tw9\nfall\t2\tf2\nwalk\t1\tz1\n",
+  )
+
+  write_file("bad.txt", "1\n")
+}
+
+test "the next-lowest records replace the listed ones, for that export alone" with scenarios {
+  with_tool(() => {
+    fill_lab()
+    files = files_in("lab")
+    expect run_command("export lab --size 2 --exclude bad.txt") == CommandResult {
+      stdout: "fall\t2\tf2\nfall\t4\tf4\nwalk\t11\tw11\nwalk\t5\tw5\n",
+      stderr: "category\tseen\tsampled\nfall\t3\t2\nsit\t1\t0\nwalk\t7\t2\n",
+    }
+
+    write_file("sheet.txt", "\u{feff}11\r\n\r\n99\r\n99\r\n05\r\n2")
+    expect run_command("export lab --size 2 --exclude sheet.txt") == CommandResult {
+      stdout: "fall\t1\tf1\nfall\t4\tf4\nsit\t1\ts1\nwalk\t1\tz1\nwalk\t5\tw5\n",
+      stderr: "category\tseen\tsampled\nfall\t3\t2\nsit\t1\t1\nwalk\t7\t2\n",
+    }
+
+    expect files_in("lab") == files
+    expect run_command("export lab --size 2") == CommandResult {
+      stdout: "fall\t1\tf1\nfall\t2\tf2\nsit\t1\ts1\nwalk\t11\tw11\nwalk\t1\tz1\n",
+      stderr: "category\tseen\tsampled\nfall\t3\t2\nsit\t1\t1\nwalk\t7\t2\n",
+    }
+  })
+}
+
+test "a category that has had too few others gives them all, to any output" with scenarios {
+  command = "export lab --size 3 --category fall --exclude bad.txt"
+  sample = "fall\t2\tf2\nfall\t4\tf4\n"
+  counts = "category\tseen\tsampled\nfall\t3\t2\nsit\t1\t0\nwalk\t7\t0\n"
+  with_tool(() => {
+    fill_lab()
+    expect run_command(command) == CommandResult { stdout: sample, stderr: counts }
+    expect run_command("{command} --out out --counts counts") == CommandResult {}
+    expect read_file("out") == sample and read_file("counts") == counts
+
+    _ = output_of("export lab -n 9 -c sit --exclude bad.txt -o out")
+    expect read_file("out") == ""
+  })
+}
+
+test "a list that needs a discarded record is refused before any output" with scenarios {
+  outputs = each("", " -o out --counts counts")
+  with_tool(() => {
+    fill_lab()
+    expect output_of("export lab -n 4 -c walk --exclude bad.txt")
+      == "walk\t11\tw11\nwalk\t5\tw5\nwalk\t9\tw9\nwalk\t3\tw3\n"
+    expect run_command("export lab -n 5 --exclude bad.txt{outputs}")
+      == failure(3, "refused: walk has discarded all but its lowest 5")
+    expect read_file("out") is none and read_file("counts") is none
+  })
+}
+
+test "a list that has a tab or can't be read is named, ahead of a refusal" with scenarios {
+  (size, outputs) = (each(2, 6), each("", " -o out --counts counts"))
+  (file, reason) = each(
+    ("tabs.txt", "line 2: an ID can't have a tab"),
+    ("missing.txt", "no such file or folder"),
+    ("papers", "it's a folder"),
+  )
+
+  with_tool(() => {
+    fill_lab()
+    write_file("tabs.txt", "11\nwalk\t5\n")
+    write_file("papers/draft", "text")
+    expect run_command("export lab --size {size} --exclude {file}{outputs}")
+      == failure(2, "{file}: {reason}")
+    expect read_file("out") is none and read_file("counts") is none
+  })
+}

@@ -4,9 +4,9 @@ import ./contents { Contents }
 import ./lines { Line }
 import ./manifest { SampleSize }
 import ./merge { Merge }
-import ./records { Record }
+import ./records { Ids, Record }
 import ./retention
-import ./sampling { ranked, sample_of }
+import ./sampling { outruns, ranked, sample_of, without }
 import ./store { Snapshot }
 
 pub data UnknownCategory { name: Text }
@@ -14,18 +14,20 @@ pub data NeedsDiscarded { category: Text, keep: SampleSize }
 
 // A request that can be met in full. Only `approve` makes one, so a refusal comes before any
 // output.
-pub type Sample { snapshot: read Snapshot, categories: List<Text>, size: SampleSize }
+pub type Sample { snapshot: read Snapshot, categories: List<Text>, size: SampleSize, excluded: Ids }
 
 // An empty `wanted` stands for every category.
-pub fn approve(snapshot: Snapshot, wanted: [Text], size: SampleSize) -> Sample {
+pub fn approve(snapshot: Snapshot, wanted: [Text], size: SampleSize, take excluded: Ids) -> Sample {
   from snapshot
-  claim if size <= snapshot.manifest.keep { never fails NeedsDiscarded }
+  claim if excluded.is_empty() and size <= snapshot.manifest.keep { never fails NeedsDiscarded }
 
   // No sample reaches past the records that a threshold was sure to leave.
   claim if succeeds {
-    result.size == size and every name in result.categories {
-      size <= snapshot.manifest.keep or snapshot.manifest.category(name).threshold is none
-    }
+    result.size == size
+      and identical(result.excluded, excluded)
+      and every name in result.categories {
+        size <= snapshot.manifest.keep or snapshot.manifest.category(name).threshold is none
+      }
   }
 
   claim fails UnknownCategory == any name in wanted { not snapshot.manifest.categories.has(name) }
@@ -39,14 +41,15 @@ pub fn approve(snapshot: Snapshot, wanted: [Text], size: SampleSize) -> Sample {
       and every i in 1..result.categories.size { result.categories[i - 1] < result.categories[i] }
   }
 
-  // An approved sample is the one that a store which discarded nothing would give. No size above
-  // `keep` is approved for a category that has had more different records, threshold or not.
+  // An approved sample is the one that a store which discarded nothing would give, had the listed
+  // records never arrived. It needs none but the lowest `keep` of all that did, threshold or not.
   claim every contents: Contents {
     if succeeds and contents.match_files() {
       every name in result.categories {
         every arrived: List<Record> {
           if snapshot.manifest.retains(contents, name, arrived) {
-            result.records(contents, name) == sample_of(arrived, size)
+            result.records(contents, name) == sample_of(without(arrived, excluded), size)
+              and not outruns(arrived, excluded, size, snapshot.manifest.keep)
               and sample_of(arrived, size).size <= snapshot.manifest.keep
           }
         }
@@ -54,13 +57,13 @@ pub fn approve(snapshot: Snapshot, wanted: [Text], size: SampleSize) -> Sample {
     }
   }
 
-  // A refusal names a requested category whose sample would have more than `keep` records.
+  // A refusal names a requested category whose sample would go past its lowest `keep` records.
   claim if fails NeedsDiscarded(refusal) {
     is_requested(snapshot, wanted, refusal.category) and every contents: Contents {
       every arrived: List<Record> {
         if contents.match_files()
             and snapshot.manifest.retains(contents, refusal.category, arrived) {
-          sample_of(arrived, size).size > snapshot.manifest.keep
+          outruns(arrived, excluded, size, snapshot.manifest.keep)
         }
       }
     }
@@ -73,12 +76,12 @@ pub fn approve(snapshot: Snapshot, wanted: [Text], size: SampleSize) -> Sample {
 
   categories = manifest.category_names().filter(name => wanted.is_empty() or wanted.has(name))
   for category in categories {
-    if size > manifest.keep and has_overflowed(snapshot, category) {
+    if needs_discarded(snapshot, category, size, excluded) {
       fail NeedsDiscarded { category, keep: manifest.keep }
     }
   }
 
-  Sample { snapshot, categories, size }
+  Sample { snapshot, categories, size, excluded }
 }
 
 spec fn is_requested(snapshot: Snapshot, wanted: [Text], name: Text) -> Bool {
@@ -90,31 +93,51 @@ spec fn is_overflowed(snapshot: Snapshot, contents: Contents, category: Str) -> 
     or ranked(snapshot.stored(contents, category)).size > snapshot.manifest.keep
 }
 
-// Whether the category has had more than `keep` different records.
-fn has_overflowed(snapshot: Snapshot, category: Str) -> Bool {
-  claim if succeeds and snapshot.manifest.threshold(category) is not none { result }
-  claim every contents: Contents {
-    if succeeds and contents.match_files() { result == is_overflowed(snapshot, contents, category) }
+// Whether the category has had more than `keep` different records, and the lowest `keep` can't fill
+// the sample. Any others are only on disk until the next ranking, so they mustn't fill it either.
+fn needs_discarded(snapshot: Snapshot, category: Str, size: SampleSize, excluded: Ids) -> Bool {
+  claim if succeeds and excluded.is_empty() and size <= snapshot.manifest.keep { not result }
+  claim if succeeds and size > snapshot.manifest.keep {
+    result or snapshot.manifest.threshold(category) is none
   }
 
-  if snapshot.manifest.category(category).threshold is not none { return true }
+  claim every contents: Contents {
+    if succeeds
+        and contents.match_files()
+        and not (excluded.is_empty() and size <= snapshot.manifest.keep) {
+      result
+        == (is_overflowed(snapshot, contents, category)
+          and without(
+            sample_of(snapshot.stored(contents, category), snapshot.manifest.keep),
+            excluded,
+          ).size < size)
+    }
+  }
 
-  // Records may have come in since the last ranking.
-  var merge = Merge(snapshot.runs, category)
-  for count in 0..=snapshot.manifest.keep {
+  keep = snapshot.manifest.keep
+  has_threshold = snapshot.manifest.category(category).threshold is not none
+  if size <= keep and excluded.is_empty() { return false }
+  if size > keep and has_threshold { return true }
+
+  var merge = Merge(snapshot.runs, category), unlisted = 0
+  for count in 0..keep {
     invariant merge.given.size == count
+    invariant unlisted == without(merge.given, excluded).size and unlisted < size
     invariant every contents: Contents {
       if contents.match_files() { merge.is_sound(contents) }
     }
 
-    if merge.next() is none { return false }
+    record = merge.next() else return false
+    if not excluded.has(record.id) { unlisted += 1 }
+    if unlisted == size { return false }
   }
 
-  true
+  // Records may have come in since the last ranking.
+  has_threshold or merge.next() is not none
 }
 
 spec fn Sample.records(self, contents: Contents, category: Str) -> [Record] {
-  sample_of(@snapshot.stored(contents, category), @size)
+  sample_of(without(@snapshot.stored(contents, category), @excluded), @size)
 }
 
 // Writes the categories in the order of their names, each from its lowest priority up. Returns how
@@ -158,7 +181,10 @@ fn Sample.write_category(self, category: Str, add: fn([u8]) fails io.Error) -> S
     }
   }
 
-  // None is left out.
+  // No listed ID is written, whatever the files hold.
+  claim before Line.write(line, _) { not @excluded.has(line.id) }
+
+  // None of the sample is left out.
   claim if succeeds { Line.write.calls.size == result and Line.write never failed }
   claim every contents: Contents {
     if succeeds and contents.match_files() { result == @records(contents, category).size }
@@ -166,19 +192,21 @@ fn Sample.write_category(self, category: Str, add: fn([u8]) fails io.Error) -> S
 
   var merge = Merge(@snapshot.runs, category), written: Size = 0
   while written < @size and merge.next() is some(record) {
-    invariant written == merge.given.size and written == Line.write.calls.size and written <= @size
+    invariant written == without(merge.given, @excluded).size
+    invariant written == Line.write.calls.size and written <= @size
     invariant every contents: Contents {
       if contents.match_files() {
-        merge.is_sound(contents) and written <= ranked(merge.population(contents)).size
+        merge.is_sound(contents) and merge.given.size <= ranked(merge.population(contents)).size
       }
     }
 
+    if @excluded.has(record.id) { continue }
     Line { category, id: record.id, payload: record.payload }.write(add)
     written += 1
   }
 
   if written < @size and @snapshot.manifest.category(category).threshold is not none {
-    panic("a threshold leaves at least `keep` records")
+    panic("a category with a threshold is only approved if it can fill the sample")
   }
 
   written

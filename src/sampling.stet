@@ -1,6 +1,6 @@
 // What a sample is, for claims to refer to. None of this is built, and it calls none of the code
 // that it's used to judge.
-import ./records { Record }
+import ./records { Ids, Record }
 
 // Whether a sample takes the first before the second. Copies of one record tie.
 pub spec fn is_below(first: Record, second: Record) -> Bool {
@@ -62,6 +62,16 @@ pub spec fn sample_of(population: [Record], size: Int) -> [Record] {
 
   all = ranked(population)
   all[..min(max(size, 0), all.size)]
+}
+
+pub spec fn without(population: [Record], excluded: Ids) -> [Record] {
+  population.filter(record => not excluded.has(record.id))
+}
+
+// The population has more than `keep` different records, and too few of the lowest `keep` are left
+// to fill the sample.
+pub spec fn outruns(population: [Record], excluded: Ids, size: Int, keep: Int) -> Bool {
+  ranked(population).size > keep and without(sample_of(population, keep), excluded).size < size
 }
 
 // The lists may differ in their order, and in how often they repeat a record.
