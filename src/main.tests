@@ -914,3 +914,56 @@ test "a list that has a tab or can't be read is named, ahead of a refusal" with 
     expect read_file("out") is none and read_file("counts") is none
   })
 }
+
+test "a list that's empty, or has no ID that arrived, changes no answer" with scenarios {
+  list = each("", "\u{feff}\r\n", "99\n01\n1 \nwalk\nw1\n98\n")
+  with_tool(() => {
+    fill_lab()
+    write_file("list", list)
+    for size in 1..=6 {
+      expect run_command("export lab -n {size} --exclude list")
+        == run_command("export lab -n {size}")
+    }
+  })
+}
+
+test "a discarded record takes no listed one's place, even while it's on disk" with scenarios {
+  is_compacted = each(false, true)
+  ids = List.filled_by(17, id => "{id}")
+  with_tool(() => {
+    _ = output_of("init s --keep 16")
+
+    // The repeat causes a ranking, so that none is due when the last record comes.
+    for part in [ids[..16], ids[..1], ids[16..]] { _ = output_of("add s", lines_of("walk", part)) }
+    expect output_of("stats s").ends_with("walk\t18\t18\tnone\n")
+    if is_compacted { _ = output_of("compact s") }
+
+    write_file("list", by_priority[0])
+    expect output_of("export s -n 15 --exclude list")
+      == output_of("export s -n 16").replace(lines_of("walk", by_priority[..1]), "")
+    expect run_command("export s -n 16 --exclude list")
+      == failure(3, "refused: walk has discarded all but its lowest 16")
+  })
+}
+
+// The store can't tell that 6 is all that it discarded. See the open question in NOTES.md.
+test "listing the discarded IDs too doesn't lift a refusal" with scenarios {
+  with_tool(() => {
+    fill_lab()
+    write_file("list", "1\n6\n")
+    expect run_command("export lab -n 5 --exclude list").exit_code == 3
+  })
+}
+
+test "whatever fails, an export goes by all of its list or saves no sample" with scenarios {
+  out = each("out", "list")
+  list = "11\n" + "never arrived\n".repeat(6000) + "1\n"  // This takes several reads.
+  with_tool(() => {
+    fill_lab()
+    for file in ["out", "list"] { write_file(file, list) }
+    result = simulate(() => run_command("export lab -n 2 -c walk --exclude list -o {out}"))
+    if result.exit_code == 0 or read_file(out) != list {
+      expect read_file(out) == "walk\t5\tw5\nwalk\t9\tw9\n"
+    }
+  })
+}

@@ -17,6 +17,8 @@ MAXRSS_UNIT = 1 if sys.platform == "darwin" else 1024
 MAX_GROWTH = 8 * MB
 MAX_PEAK = 32 * MB
 
+LISTED = 1000
+
 
 def peak_of(arguments, pieces=()):
     """Runs a command with these pieces as its input, and returns the most memory that it held."""
@@ -32,10 +34,10 @@ def peaks(keep, payload):
     def lines(first, end):
         return (b"walk\t%d\t%s\n" % (id, payload) for id in range(first, end))
 
-    def export(size):
-        peak = peak_of(f"export store --size {size} --out sample --counts counts")
+    def export(size, options=""):
+        peak = peak_of(f"export store --size {size} --out sample --counts counts {options}")
         with open("sample", "rb") as sample:
-            assert sum(1 for _ in sample) == keep
+            assert sum(1 for _ in sample) == min(size, keep)
         return peak
 
     peak_of(f"init store --keep {keep}")
@@ -45,6 +47,7 @@ def peaks(keep, payload):
         "combine, above --keep": peak_of(f"combine enlarged store --keep {keep + 1}"),
         "add, to tighten it": peak_of("add store --memory 4M", lines(keep, keep * 3 // 2)),
         "export": export(keep),
+        "export, with a list": export(keep - LISTED, "--exclude listed"),
         "combine": peak_of("combine combined store"),
         "compact": peak_of("compact store"),
         "export, from one run": export(keep),
@@ -53,6 +56,9 @@ def peaks(keep, payload):
         shutil.rmtree(store)
     return found
 
+
+with open("listed", "w") as listed:
+    listed.writelines(f"{id}\n" for id in range(LISTED))
 
 # The wide sample is 128 MB. The narrow one has so many records that their priorities are 16 MB.
 for keep, payload in (128_000, b"x" * 1000), (2_000_000, b""):

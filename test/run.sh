@@ -35,6 +35,15 @@ cmp forward.counts backward.counts
 "$PROGRAM" export forward --size 5000 --counts /dev/null > small.tsv
 awk '++taken[$1] <= 5000' forward.tsv | cmp - small.tsv
 
+# The next-lowest records take the places of a long list, in any order, from a file or a pipe.
+awk 'NR % 3 == 0 { print $2 }' forward.tsv > listed
+awk 'NR % 3 && ++taken[$1] <= 60000' forward.tsv > others.tsv
+"$PROGRAM" export forward --size 60000 --exclude listed --counts /dev/null > from-file.tsv
+sort -r listed |
+  "$PROGRAM" export backward --size 60000 --exclude /dev/stdin --counts /dev/null > from-pipe.tsv
+cmp others.tsv from-file.tsv
+cmp others.tsv from-pipe.tsv
+
 # One reader can take the sample from a named pipe, and then the counts from another.
 mkfifo sample.pipe counts.pipe
 timeout 60 "$PROGRAM" export forward --size $keep --out sample.pipe --counts counts.pipe &
