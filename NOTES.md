@@ -43,6 +43,7 @@
 - If one of the requested categories is refused, or has never been seen, nothing is exported.
 - Listed records count towards `--keep`. Only a category's lowest `--keep` can take their places, even if
   higher ones are still on disk.
+- If `--exclude` is given more than once, the IDs of all its files are left out.
 - The list is read first, and held in memory. So it can be a pipe, a mistake in it is reported ahead of a
   refusal or a damaged store, and an output that names the same file replaces it.
 - Only a list's first line with a tab is reported. Empty lines count towards its number.

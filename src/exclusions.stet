@@ -1,12 +1,18 @@
-// The list of IDs that an export leaves out, which has one on each line.
+// Reads the IDs that an export leaves out, from files that have one on each line.
 import io
 import ./lines { byte_order_mark }
 import ./records { Ids }
 
 pub data TabInLine { file: Text, line_number: Int }
 
-pub fn load(path: Path) -> Ids {
-  var input = io.reader(path), ids = Ids(), line_number = 0
+pub fn load(paths: [Path]) -> Ids {
+  var ids = Ids()
+  for path in paths { add_listed(edit ids, path) }
+  ids
+}
+
+fn add_listed(edit ids: Ids, path: Path) {
+  var input = io.reader(path), line_number = 0
   while input.read_until('\n') is some(line) {
     line_number += 1
     if line.has('\t') { fail TabInLine { file: path.display(), line_number } }
@@ -15,6 +21,4 @@ pub fn load(path: Path) -> Ids {
     id = unmarked.strip_suffix("\r") else unmarked
     if not id.is_empty() { ids.add(id) }
   }
-
-  ids
 }

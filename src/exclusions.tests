@@ -4,7 +4,7 @@ with Fs, Disk, FileInfo, FileControl = FakeDisk.new()
 
 fn loaded(contents: [u8]) -> Ids {
   io.save("list", contents)
-  load("list")
+  load(["list"])
 }
 
 fn ids_of(texts: [Str]) -> Ids { Set.of(texts.map(text => copy text.bytes)) }

@@ -15,7 +15,6 @@ import ./inputs
 import ./manifest { SampleSize }
 import ./outputs
 import ./pool
-import ./records { Ids }
 import ./reports
 import ./samples
 import ./store { Snapshot, Store }
@@ -46,11 +45,11 @@ type SourceName = Text
 type Interval = Duration where it >= 0s, "can't be negative"
 
 data Export {
-  size: SampleSize,      // how many records of each category
-  category: List<Text>,  // export only this category; may be repeated
-  exclude: cli.File?,    // leave out the IDs in this file, which has one on each line
-  out: cli.File?,        // where the sample goes (default: standard output)
-  counts: cli.File?,     // where the counts go (default: standard error)
+  size: SampleSize,         // how many records of each category
+  category: List<Text>,     // export only this category; may be repeated
+  exclude: List<cli.File>,  // leave out the IDs in this file, which has one on each line
+  out: cli.File?,           // where the sample goes (default: standard output)
+  counts: cli.File?,        // where the counts go (default: standard error)
 }
 
 type Stores = List<cli.File> where it.size > 0
@@ -141,7 +140,7 @@ fn export(folder: Path, options: Export) {
   counts = options.counts?.path()
   outputs.check(folder, out, counts)
 
-  excluded = if options.exclude is some(file) { exclusions.load(file.path()) } else { Ids() }
+  excluded = exclusions.load(options.exclude.map(file => file.path()))
   snapshot = Snapshot.open(folder)
   sample = samples.approve(snapshot, options.category, options.size, excluded)
 

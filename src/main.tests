@@ -967,3 +967,12 @@ test "whatever fails, an export goes by all of its list or saves no sample" with
     }
   })
 }
+
+test "a second list adds to the first" with scenarios {
+  with_tool(() => {
+    fill_lab()
+    write_file("more.txt", "\u{feff}11")
+    expect output_of("export lab -n 2 -c walk --exclude bad.txt --exclude more.txt")
+      == "walk\t5\tw5\nwalk\t9\tw9\n"
+  })
+}
