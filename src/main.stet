@@ -130,6 +130,11 @@ fn export(folder: Path, options: Export) {
     Writer.sync,
   ]
 
+  // Nor does one whose list can't be loaded, and the sample goes by the list that was.
+  claim before samples.approve(_, _, _, listed) {
+    last exclusions.load returned loaded and identical(listed, loaded)
+  }
+
   // There are no counts until all of the sample is on disk, or has been sent.
   claim before write_counts(_, _) { Writer.sync returned _ or io.save_or_print returned _ }
 

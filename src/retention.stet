@@ -1,7 +1,7 @@
 // What a store has to hold of the records that have arrived in a category, and why that's enough.
 // None of this is built.
-import ./records { Priority, Record }
-import ./sampling { covers, is_below, is_lowest, is_whole, ranked, sample_of }
+import ./records { Ids, Priority, Record }
+import ./sampling { covers, is_below, is_lowest, is_whole, outruns, ranked, sample_of, without }
 
 // `held` has only records that arrived, and all of those that are below the threshold. A threshold
 // is the priority of one that arrived.
@@ -65,6 +65,28 @@ pub proof fn enough_is_retained(
   } else {
     prove is_whole(ranked(held), arrived)
   }
+}
+
+// Nor does it to a sample that leaves some IDs out, if the lowest `keep` records can still fill it.
+pub proof fn enough_others_are_retained(
+  held: [Record],
+  arrived: [Record],
+  threshold: Priority?,
+  keep: Int,
+  size: Int,
+  excluded: Ids,
+) {
+  about retains(held, arrived, threshold, keep), outruns(arrived, excluded, size, keep)
+
+  require retains(held, arrived, threshold, keep), keep >= 0, size >= 0
+
+  claim if not outruns(arrived, excluded, size, keep) {
+    sample_of(without(held, excluded), size) == sample_of(without(arrived, excluded), size)
+  }
+
+  enough_is_retained(held, arrived, threshold, keep, keep)
+  sampling.lowest_others_are_ranked_first(sample_of(arrived, keep), held, excluded)
+  sampling.lowest_others_are_ranked_first(sample_of(arrived, keep), arrived, excluded)
 }
 
 pub proof fn rank_is_a_position(priority: Priority, rank: Int, population: [Record]) {

@@ -75,7 +75,17 @@ pub fn approve(snapshot: Snapshot, wanted: [Text], size: SampleSize, take exclud
   }
 
   categories = manifest.category_names().filter(name => wanted.is_empty() or wanted.has(name))
-  for category in categories {
+  for at, category in categories {
+    invariant every contents: Contents {
+      every name in categories[..at] {
+        every arrived: List<Record> {
+          if contents.match_files() and manifest.retains(contents, name, arrived) {
+            not outruns(arrived, excluded, size, manifest.keep)
+          }
+        }
+      }
+    }
+
     if needs_discarded(snapshot, category, size, excluded) {
       fail NeedsDiscarded { category, keep: manifest.keep }
     }
@@ -102,15 +112,18 @@ fn needs_discarded(snapshot: Snapshot, category: Str, size: SampleSize, excluded
   }
 
   claim every contents: Contents {
-    if succeeds
-        and contents.match_files()
-        and not (excluded.is_empty() and size <= snapshot.manifest.keep) {
-      result
-        == (is_overflowed(snapshot, contents, category)
-          and without(
-            sample_of(snapshot.stored(contents, category), snapshot.manifest.keep),
-            excluded,
-          ).size < size)
+    if succeeds and contents.match_files() and size > snapshot.manifest.keep {
+      result == is_overflowed(snapshot, contents, category)
+    }
+  }
+
+  claim every contents: Contents {
+    every arrived: List<Record> {
+      if succeeds
+          and contents.match_files()
+          and snapshot.manifest.retains(contents, category, arrived) {
+        result == outruns(arrived, excluded, size, snapshot.manifest.keep)
+      }
     }
   }
 
@@ -201,6 +214,14 @@ fn Sample.write_category(self, category: Str, add: fn([u8]) fails io.Error) -> S
     }
 
     if @excluded.has(record.id) { continue }
+    prove without(merge.given, @excluded).get(written) == record
+    prove every contents: Contents {
+      if contents.match_files() {
+        without(merge.given, @excluded)
+          .is_prefix_of(ranked(without(merge.population(contents), @excluded)))
+      }
+    }
+
     Line { category, id: record.id, payload: record.payload }.write(add)
     written += 1
   }

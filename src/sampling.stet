@@ -65,6 +65,8 @@ pub spec fn sample_of(population: [Record], size: Int) -> [Record] {
 }
 
 pub spec fn without(population: [Record], excluded: Ids) -> [Record] {
+  claim if excluded.is_empty() { result == population }
+
   population.filter(record => not excluded.has(record.id))
 }
 
@@ -121,4 +123,65 @@ proof fn lowest_agree(first: [Record], second: [Record], population: [Record], c
   claim every i in 0..count { first[i] == second[i] }
 
   if count > 0 { lowest_agree(first, second, population, count - 1) }
+}
+
+// Leaving out some IDs doesn't change the order of the others, or which of their copies count.
+pub proof fn others_keep_their_order(population: [Record], excluded: Ids) {
+  about ranked(without(population, excluded))
+
+  claim ranked(without(population, excluded)) == without(ranked(population), excluded)
+
+  prove is_ascending(without(ranked(population), excluded))
+  prove is_whole(without(ranked(population), excluded), without(population, excluded))
+}
+
+pub proof fn others_are_nested(start: [Record], whole: [Record], excluded: Ids) {
+  about without(start, excluded), without(whole, excluded)
+
+  require start.is_prefix_of(whole)
+
+  claim without(start, excluded).is_prefix_of(without(whole, excluded))
+
+  rest = whole[start.size..]
+  prove whole == start + rest
+  prove without(start + rest, excluded) == without(start, excluded) + without(rest, excluded)
+}
+
+pub proof fn lowest_others_are_ranked_first(taken: [Record], population: [Record], excluded: Ids) {
+  about without(taken, excluded), without(population, excluded)
+
+  require taken.is_prefix_of(ranked(population))
+
+  claim without(taken, excluded).is_prefix_of(ranked(without(population, excluded)))
+
+  others_keep_their_order(population, excluded)
+  others_are_nested(taken, ranked(population), excluded)
+}
+
+// With a list too, a smaller sample is the start of a larger one, and two of one size are equal.
+// Neither the order of the records nor that of the list matters.
+pub proof fn samples_of_others_are_nested(
+  small_size: Int,
+  large_size: Int,
+  population: [Record],
+  reordered: [Record],
+  excluded: Ids,
+  relisted: Ids,
+) {
+  require has_same_records(population, reordered), 0 <= small_size <= large_size
+  require every id: List<u8> { excluded.has(id) == relisted.has(id) }
+
+  spec small = sample_of(without(population, excluded), small_size)
+  spec large = sample_of(without(reordered, relisted), large_size)
+  claim small.is_prefix_of(large)
+  claim if small_size == large_size { small == large }
+
+  samples_are_nested(
+    small,
+    small_size,
+    large,
+    large_size,
+    without(population, excluded),
+    without(reordered, relisted),
+  )
 }
