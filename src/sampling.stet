@@ -141,10 +141,6 @@ pub proof fn others_are_nested(start: [Record], whole: [Record], excluded: Ids) 
   require start.is_prefix_of(whole)
 
   claim without(start, excluded).is_prefix_of(without(whole, excluded))
-
-  rest = whole[start.size..]
-  prove whole == start + rest
-  prove without(start + rest, excluded) == without(start, excluded) + without(rest, excluded)
 }
 
 pub proof fn lowest_others_are_ranked_first(taken: [Record], population: [Record], excluded: Ids) {
@@ -153,9 +149,6 @@ pub proof fn lowest_others_are_ranked_first(taken: [Record], population: [Record
   require taken.is_prefix_of(ranked(population))
 
   claim without(taken, excluded).is_prefix_of(ranked(without(population, excluded)))
-
-  others_keep_their_order(population, excluded)
-  others_are_nested(taken, ranked(population), excluded)
 }
 
 // With a list too, a smaller sample is the start of a larger one, and two of one size are equal.
