@@ -13,6 +13,8 @@ seq 1000000 | awk '{ print ($1 % 10 ? "walk" : "fall") "\t" $1 "\t0.25 0.5" }' |
 $sampler export tmp/lab --size 2
 $sampler export tmp/lab --size 500 --category fall --out tmp/fall.tsv --counts tmp/counts.tsv
 $sampler export tmp/lab --size 1001   # refused
+$sampler export tmp/lab --size 2 | cut -f 2 > tmp/bad.txt
+$sampler export tmp/lab --size 2 --exclude tmp/bad.txt
 $sampler stats tmp/lab
 
 $sampler init tmp/rig --keep 1000 --seed 7
@@ -24,7 +26,7 @@ $sampler combine tmp/both tmp/lab tmp/rig --keep 1500
 |-|-|
 | `init STORE --keep N [--seed N]` | Makes a store that keeps N records of each category |
 | `add STORE [FILE]` | Reads records until the input ends or a signal comes. It saves whenever `--memory` (64M) of them are waiting, and after `--save-every` (10s). With `--source NAME`, adding the same input again takes only the lines that weren't saved yet |
-| `export STORE --size N` | Writes N records of each category, or of each `--category`, to standard output or `--out`. The counts of all that was seen go to standard error or `--counts`. It can run during an `add` |
+| `export STORE --size N` | Writes N records of each category, or of each `--category`, to standard output or `--out`. The counts of all that was seen go to standard error or `--counts`. `--exclude FILE` leaves out the IDs in FILE. It can run during an `add` |
 | `compact STORE` | Rewrites the store as one run with no surplus. `add` does enough of this by itself |
 | `combine NEW INPUT... [--keep N] [--drop-sources]` | Makes the store that would have come of adding every line that the inputs took. See below |
 | `stats STORE` | Prints the settings, and each category's count, stored records and threshold |
@@ -32,6 +34,17 @@ $sampler combine tmp/both tmp/lab tmp/rig --keep 1500
 It exits with 1 if `add` skipped a line, 2 for a wrong command or a failed read or write, 3 for a
 refused export or combine, and 4 for a damaged store. An export that can't write its counts leaves its
 `--out` file as it was. [NOTES.md](NOTES.md) has the finer rules.
+
+### Leaving IDs out
+`export --exclude FILE` leaves the listed IDs out of every category, and the next-lowest records take
+their places. `seen` still counts them, `sampled` is the number written, and the store doesn't change.
+- Each line is an ID, matched byte for byte, once a UTF-8 byte-order mark at the start of the file and one
+  carriage return at the end of the line are dropped. So a list that's saved as UTF-16 won't match.
+- Empty lines, repeats and unknown IDs are ignored. A line with a tab, or a FILE that can't be read, exits
+  with 2 and exports nothing.
+- A category that has had too few others gives all of those, provided that it has discarded nothing.
+- **Leave room between `--size` and `--keep`.** If a category has discarded records, and fewer than `--size`
+  of those that it keeps are unlisted, the export is refused (3).
 
 ### Combining stores
 The inputs need one seed. They're only read, so an `add` can go on meanwhile. NEW is a new or empty folder.
@@ -58,6 +71,9 @@ On a four-core machine, 50 million records (11 GB) became a 2 GB sample in about
 memory, and exporting all of it took 3 s and 13 MB. Memory does grow with the longest line, and with
 the number of categories: 100,000 of them took 350 MB.
 
+With a list, an export reads its records twice, so that a refusal comes before any output. Nine million
+records (2 GB) took 1.6 s with no list, 2.4 s with 1,000 IDs, and 5.4 s and 61 MB with a million.
+
 Combining fifty stores (5.8 GB) took 1 s with their own keep, and 31 s for a 3.7 GB sample, in 15 MB of
 memory. Fifty stores with 100,000 categories each took 570 MB.
 
@@ -70,13 +86,13 @@ src/contents.stet states the proviso.
   below its category's threshold, and none that it wasn't given. A threshold always has `keep`
   different records below it. This is true of a new store, and stays true of every manifest that
   the engine commits, through sealing, cutting tails and rewriting runs.
-- From such a store, an export writes exactly the lowest-priority records of all that arrived, in order
-  and once each, for just the categories that were asked for.
-- Such a store refuses a request when, and only when, a requested category's sample would have more
-  than `keep` records, whether or not it has a threshold yet. An unknown category or a failed read
-  ends the export first, with its own error.
-- Of the same records in any arrival order, a smaller sample is the start of a larger one, and two of
-  one size are equal.
+- From such a store, an export writes exactly the lowest-priority records of all that arrived and aren't
+  listed, in order and once each, for just the categories that were asked for.
+- Such a store refuses a request when, and only when, a requested category has had more than `keep`
+  different records and fewer than `size` of its lowest `keep` are unlisted, whether or not it has a
+  threshold yet. An unknown category or a failed read ends the export first, with its own error.
+- Of the same records and the same listed IDs, each in any order, a smaller sample is the start of a
+  larger one, and two of one size are equal.
 - A new threshold leaves no live record at or above it.
 - A combine's pool of such stores, once approved, holds and counts what one store should that was given
   all their records, whenever its runs were merged. Its samples have no record that an input discarded.
@@ -85,8 +101,10 @@ src/contents.stet states the proviso.
   combines that read two first-version runs with one number, which the proviso can't tell apart.
 
 **Proved outright**
-- Counting and tightening never loosen a threshold. A size up to `keep` is never refused as needing
-  discarded records, and a refused export writes no sample and no counts.
+- Counting and tightening never loosen a threshold. With no ID listed, a size up to `keep` is never refused
+  as needing discarded records. A refused export writes no sample and no counts.
+- An export writes nothing until its list has loaded, and no record with an ID that was loaded. Getting
+  the IDs from the file's lines is only tested.
 - An export writes no counts until it has synced the sample's file or finished its stream, and fails
   if standard error doesn't take the counts that are meant for it.
 - A new run is only listed after its writer has finished and a sync has followed. A commit removes
@@ -101,9 +119,10 @@ src/contents.stet states the proviso.
 end at the fields of a line. They don't say that a command finishes, or never panics. So these are
 **only tested:**
 - That runs and manifests read back, including a store from the first version, and that damage is noticed.
-- The commands, which join the steps: reading options and lines, working out priorities, resuming a
+- The commands, which join the steps: reading options, lines and lists, working out priorities, resuming a
   source, and printing lines and counts. Samples, counts and refusals are compared with a model on
-  generated histories with repeats and ties, and the built program with a Python reference (test/kills.py).
+  generated histories with repeats, ties and lists, and the built program, with no list, with a Python
+  reference (test/kills.py).
 - Kills, power cuts and disk failures at each file operation, commands that overlap, that the right
   files are synced and removed, and that a store with the wrong manifest is left alone.
 - The rest of `combine`: its mistakes, sources and `rejected`, that it saves its pool, changes no input,
