@@ -82,42 +82,47 @@ memory. Fifty stores with 100,000 categories each took 570 MB.
 
 src/sampling.stet defines a sample, src/retention.stet says what a store has to hold, and
 src/contents.stet states the proviso.
-- A store holds what it should: a count of every record that its engine was given, every such record
-  below its category's threshold, and none that it wasn't given. A threshold always has `keep`
-  different records below it. This is true of a new store, and stays true of every manifest that
-  the engine commits, through sealing, cutting tails and rewriting runs.
-- From such a store, an export writes exactly the lowest-priority records of all that arrived and aren't
-  listed, in order and once each, for just the categories that were asked for.
-- Such a store refuses a request when, and only when, a requested category has had more than `keep`
-  different records and fewer than `size` of its lowest `keep` are unlisted, whether or not it has a
-  threshold yet. An unknown category or a failed read ends the export first, with its own error.
-- Of the same records and the same listed IDs, each in any order, a smaller sample is the start of a
+- A store counts every record that it's given, holds every one below its category's threshold, and holds
+  none that it wasn't given. A threshold always has at least `keep` different records below it. This is
+  true of a new store, and stays true each time that `add` or `compact` saves its work.
+- An export writes exactly the lowest-priority records of all that arrived and aren't listed by
+  `--exclude`, in order and once each, for just the categories that were asked for.
+- An export is refused when, and only when, a requested category has had more than `keep` different
+  records, and fewer than `size` of its lowest `keep` are unlisted. An unknown category or a failed read
+  ends the export first, with its own error.
+- Given the same records and the same listed IDs, each in any order, a smaller sample is the start of a
   larger one, and two of one size are equal.
-- A new threshold leaves no live record at or above it.
-- A combine's pool of such stores, once approved, holds and counts what one store should that was given
-  all their records, whenever its runs were merged. Its samples have no record that an input discarded.
-- A pool is only refused for a category in which an input discarded a record, and fewer than `keep`
-  records have lower priorities than that one. Which input is named, and ties, are only tested. So are
-  combines that read two first-version runs with one number, which the proviso can't tell apart.
+- When `add` or `compact` tightens a threshold, it drops every record at or above it.
+- The records and counts that `combine` gathers are right for one store that was given all of the inputs'
+  records. Unless it refuses, its samples have no record that an input discarded.
+- A combine is only refused if an input discarded a record, and fewer than the new `keep` records of that
+  category have lower priorities. Which input is named, and ties, are only tested. So is combining two
+  runs that the program's first version wrote under one number.
 
 **Proved outright**
-- Counting and tightening never loosen a threshold. With no ID listed, a size up to `keep` is never refused
-  as needing discarded records. A refused export writes no sample and no counts.
+- Counting and tightening never loosen a threshold.
+- With no ID listed, a size up to `keep` is never refused. A refused export writes no sample and no counts.
 - An export writes nothing until its list has loaded, and no record with an ID that was loaded. Getting
-  the IDs from the file's lines is only tested.
-- An export writes no counts until it has synced the sample's file or finished its stream, and fails
-  if standard error doesn't take the counts that are meant for it.
-- A new run is only listed after its writer has finished and a sync has followed. A commit removes
-  nothing until it has durably saved the manifest, and no run whose number the manifest lists.
+  the IDs from the file is only tested.
+- An export writes no counts until it has synced the sample's file or finished its stream. That the sync
+  comes after the last record is only tested. It fails if it can't write counts to standard error.
+- A new run only joins the manifest after it has been finished and a sync has followed. A save removes the
+  runs that it replaced only once the new manifest is on disk, and none that the manifest lists. Clearing
+  up unfinished runs, after a failure or a crash, is only tested.
 - When its input ends, can't be read or is stopped by a signal, `add` tries to save what it took.
-- The compactor only says that it's finished when no run is more than half dropped tails, by the
-  manifest's own sizes. Repeats don't count.
-- Checking and opening a combine's inputs writes no file. NEW's manifest doesn't get its name until a
-  pool has been approved and the draft has been saved.
+- `add` finds a run to rewrite whenever one is more than half dropped tails, going by the sizes in the
+  manifest. Repeats don't count.
+- Checking and opening a combine's inputs writes no file. NEW doesn't become a store until its keep has
+  been checked against what the inputs discarded, and its manifest has been saved.
 
-**Where the proofs stop.** Each is about one step, and they begin at a record with its priority and
-end at the fields of a line. They don't say that a command finishes, or never panics. So these are
-**only tested:**
+**Where the proofs stop.** They assume that a store's folder stays in place. **Don't move or replace one
+while a command is writing to it,** since that can destroy the store that takes its name
+([REVIEWS.md](REVIEWS.md)).
+
+Each proof is about one step, and they begin at a record with its priority and end at the fields of a
+line. They don't say that a command finishes, or never panics. So these are **only tested:**
+- That a store's `keep` and seed are the ones that you gave, and stay so. The proofs go by the `keep` in
+  its manifest.
 - That runs and manifests read back, including a store from the first version, and that damage is noticed.
 - The commands, which join the steps: reading options, lines and lists, working out priorities, resuming a
   source, and printing lines and counts. Samples, counts and refusals are compared with a model on
@@ -125,12 +130,13 @@ end at the fields of a line. They don't say that a command finishes, or never pa
   reference (test/kills.py).
 - Kills, power cuts and disk failures at each file operation, commands that overlap, that the right
   files are synced and removed, and that a store with the wrong manifest is left alone.
-- The rest of `combine`: its mistakes, sources and `rejected`, that it saves its pool, changes no input,
+- The rest of `combine`: its mistakes, sources and `rejected`, that it saves what it gathered, changes no input,
   and leaves all of a store or none. Stores that are combined, added to and combined again are compared
   with a model, and fifty with one store that took all their lines (test/combine.py).
 - What a failed export leaves, and that its outputs don't overwrite each other or the store
   (test/outputs.py).
-- That the files stay near the size of the sample. Replayed input can take several times as much.
+- That thresholds do tighten, that `compact` leaves no surplus, and that the files stay near the size of
+  the sample. Replayed input can take several times as much.
 - That `add`, `export`, `compact` and `combine` need at most 8 MB more memory for a sample that's 16
   times as large (test/memory.py, which can't see below about 14 MB).
 
