@@ -74,3 +74,86 @@ seven times the room.
 - 25 kills of an `add --source` of 8 million lines with exports meanwhile, `nohup`, and an input that was
   emptied during an `add`.
 - 100,000 categories, 50,000 `--category` options, 4 million listed IDs and a 500 MB line: each under 8 s.
+
+## 2027-01-07, at e696c04, a second look
+
+I found no wrong sample or count, and no new way to lose data. But bug 1 above **doesn't need a folder to
+be moved.** With `ln -s mon current` and an open `add current`, `ln -sfn tue current` is enough. That `add`
+exits with 0 and leaves the store `tue` damaged, three times of three. README.md's warning doesn't
+mention links.
+
+### Bugs, worst first
+`rows` is as above.
+
+**1. A combine of thousands of small stores takes minutes.** Fifty rigs with a store a day make 18,250 in a year.
+
+```sh
+sampler init one --keep 10; rows w 1 100 | sampler add one
+mkdir in; for i in $(seq 18250); do cp -r one in/$i; done
+sampler combine all in/*
+```
+
+- *Right answer:* seconds. Combining them 250 at a time, and then those 73 stores, took 10 s in all and gave
+  the same export. The ticket calls fifty inputs ordinary, but sets no limit.
+- *What it did:* it took **11 min 49 s,** while other trials ran. 1,000 inputs took 2 s, 2,000 took 7 s,
+  and 4,000 took 40 s.
+
+**2. Small records that keep repeating get a store's large ones rewritten again and again.** It needs more
+repeats than the store has other records, as when sensors send status lines under their own IDs.
+
+```sh
+sampler init clips --keep 1000
+python3 -c 'for i in range(1000): print("clip", i, "x" * 4000000, sep="\t")' | sampler add clips
+awk 'BEGIN { for (i = 0; i < 10000000; i++) print "status" i % 3 "\t" i % 3000 "\tok" }' > beats
+sampler add clips beats
+```
+
+- *Right answer:* seconds, since no `clip` record changes. Adding `beats` to an empty store took 4 s.
+  SPEC.md has runs rewritten when they're mostly surplus, and these have almost none.
+- *What it did:* it took **104 s and wrote 60 GB,** for 156 MB of input and a 4 GB store.
+
+**3. One named pipe under two spellings hangs an export.** This is minor.
+
+```sh
+sampler init wide --keep 1; seq 100000 | sed 's/.*/c&\t&\tp/' | sampler add wide
+mkfifo p; cat p > got &
+sampler export wide --size 1 --out p --counts ./p
+```
+
+- *Right answer:* exit 2, as for `--out p --counts p`. NOTES.md says that they can't lead to one file.
+- *What it did:* it wrote the sample and no counts, and waited until it was stopped. With one category of
+  1,000 records, it did so 2 times of 40.
+
+**4. A store that's named as `lab/.` can be read but not written.** This is minor too, and nothing is lost.
+- *Right answer:* the same as for `lab`. `stats lab/.` and `export lab/.` work, and so does `add .`.
+- *What it did:* `add lab/.`, `compact lab/.` and `init empty/. --keep 1` exit with 2, and print
+  `(an invalid path, such as one with a name that's empty, …)` in place of the folder's name.
+
+### For the owner to decide
+Each was seen, and is as the documents allow, but could hurt a user.
+1. **Rigs that each number their records from 1 give a sample of one rig.** I gave two stores the IDs 1 to
+   10,000, with the payloads `rig-a` and `rig-b`. Combined, `seen` was 20,000, and all 1,000 sampled records
+   were `rig-b`'s, with no warning. Should copies of an ID whose data differ be reported?
+2. **One damaged block can't be got rid of.** With one bad byte in category `a`, `compact` and `combine` exit
+   with 4, so the sound category `b` can't be moved to a new store with its counts. Of ten `add`s to `b`, seven
+   exited with 0. Three exited with 4 but had saved their lines, so sending those again would count them twice.
+3. **With `--source`, a finished file's last line is never taken if it has no line feed.** Every `add` exits
+   with 1, and says that the line is left for the next.
+4. **A UTF-16 input is mostly accepted.** Only its first line and its last byte are rejected (exit 1). The rest
+   go into a category that looks like `walk` but has NUL bytes, and no command can remove a category.
+5. **A rewrite forgets the modes of run files.** After `chmod 600 lab/*`, `compact` leaves the manifest at 600,
+   but the records at 644.
+
+### Tried, with nothing found
+- 6,210 runs of `init`, `add --source`, `compact`, `combine` and `export --out` in the built program, with an
+  error, an interruption, SIGKILL or SIGTERM injected by strace at each file call. Exit 0 always meant the
+  right result, nothing was left half saved, and repeating the command always put it right.
+- Input from sockets, terminals, named and non-blocking pipes, a file that grows and one that's partly read, with
+  timed saves, and signals within a line. In 2,207 short streams, lines arrived about as often as saves fell due.
+- 1,250 combines of a store during its `add`, of which 39 were compared with a store of the same lines, and
+  500 races of four combines and an `init` for one folder.
+- 60 combines of up to 90 stores that the first version's build wrote. The 53 that weren't refused agreed with
+  one store that took all their lines.
+- Categories such as `-1`, `a,b` and `--help`, or with control characters. Paths with `..`, `/./` or bytes that
+  aren't UTF-8, limits on open files and file size, and slow readers of the counts.
+- 16 million records in 100,000 categories: 43 s and 380 MB.
