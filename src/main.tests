@@ -976,3 +976,44 @@ test "a second list adds to the first" with scenarios {
       == "walk\t5\tw5\nwalk\t9\tw9\n"
   })
 }
+
+// Does to the machine's files what another program might.
+fn meddle(change: fn() fails io.Error) {
+  main_host().run_function(() => change() catch e { panic("{e}") })
+}
+
+test "an add leaves alone a store that takes its folder's name" with scenarios {
+  with_tool(() => {
+    _ = output_of("init lab --keep 3")
+    _ = output_of("add lab", "walk\t1\tx\n")
+    adding = start_command("add lab")
+    wait(1s)
+    meddle(() => io.rename("lab", "old"))
+    _ = output_of("init lab --keep 3")
+    _ = output_of("add lab", "fall\t1\tx\n")
+
+    adding.type_text("walk\t2\tx\n")
+    adding.close_input()
+    expect adding.wait_for_exit(1s) == 0
+    expect output_of("export lab -n 3") == "fall\t1\tx\n"
+    expect output_of("export old -n 3") == "walk\t1\tx\nwalk\t2\tx\n"
+  })
+}
+
+test "an add whose store was deleted says so, and doesn't empty the next one" with scenarios {
+  with_tool(() => {
+    _ = output_of("init lab --keep 3")
+    adding = start_command("add lab")
+    wait(1s)
+    meddle(() => io.remove_tree("lab"))
+    _ = output_of("init lab --keep 5 --seed 3")
+    _ = output_of("add lab", "fall\t1\tx\n")
+
+    adding.signal(:term)
+    exit_code = adding.wait_for_exit(1s)
+    expect output_of("export lab -n 3") == "fall\t1\tx\n"
+    expect exit_code == 2
+    expect adding.stderr()
+      == "sampler: the store was removed or replaced while it was being written\n"
+  })
+}
