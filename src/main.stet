@@ -183,6 +183,25 @@ fn print_stats(folder: Path) {
 }
 
 fn run(command: Command) -> Exit {
+  // A path can come to name another store at any time. So a command opens one folder to edit, and
+  // changes files only through that. By path, it only makes a folder or removes an empty one.
+  claim io.Folder.open_to_edit.calls.size <= 1
+  claim never uses files except [
+    files.read,
+    export,
+    io.make_folders,
+    io.remove_folder_if_empty,
+    io.Folder.open_to_edit,
+    io.Folder.lock,
+    io.Folder.create_new,
+    io.Folder.save,
+    io.Folder.rename,
+    io.Folder.remove,
+    io.Folder.sync,
+    io.File.write_at,
+    io.File.sync,
+  ]
+
   match command {
     :init(folder, options) => store.create(folder.path(), options.seed, options.keep)
     :add(folder, file, options) => return add(folder.path(), file?.path(), options)

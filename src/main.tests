@@ -1,6 +1,7 @@
 // These tests run the real main on a simulated machine.
 import file_details
 import io
+import sim
 import unix { SignalKind }
 import server/scenarios {
   CommandResult, check_all_or_nothing, check_concurrent, main_host, read_file, read_file_bytes,
@@ -1015,5 +1016,107 @@ test "an add whose store was deleted says so, and doesn't empty the next one" wi
     expect exit_code == 2
     expect adding.stderr()
       == "sampler: the store was removed or replaced while it was being written\n"
+  })
+}
+
+type Takeover = moved | relinked | deleted
+
+// Gives the name s to the store t. Unless it's deleted, what had that name is then called "first".
+fn Takeover.happen(self) {
+  meddle(() => {
+    match self {
+      :moved => io.rename("s", "first")
+      :relinked => io.remove("s")
+      :deleted => io.remove_tree("s")
+    }
+
+    if self is :relinked { file_details.make_symlink("t", "s") } else { io.rename("t", "s") }
+  })
+}
+
+table Writing     | arguments: Str | has_store: Bool {
+  init            | "init s --keep 3" | false
+  add             | "add s in" | true
+  compact         | "compact s" | true
+  combine         | "combine s input" | false
+  refused_combine | "combine s input --keep 9" | false
+}
+
+// Starts afresh, with the folder s for the command to write, and the store t to take its name.
+fn Writing.prepare(self, takeover: Takeover) {
+  meddle(() => for name in io.list_names(".") { io.remove_tree("./{name}") })
+  if @has_store { fill_store() } else { meddle(() => io.make_folders("s")) }
+  write_file("in", more_lines())
+  for folder in ["t", "input"] {
+    _ = output_of("init {folder} --keep 3")
+    _ = output_of("add {folder}", lines_of("fall", by_priority))
+  }
+
+  if takeover is :relinked {
+    meddle(() => {
+      io.rename("s", "first")
+      file_details.make_symlink("first", "s")
+    })
+  }
+}
+
+fn answers_of(folder: Str) -> List<CommandResult> {
+  [run_command("export {folder} -n 3"), run_command("stats {folder}")]
+}
+
+test "whenever another store takes its name, a writer changes only the one that it began with"
+    with scenarios {
+  set_time_limit(120s)
+  (writing, takeover) = (each(Writing.all), each(Takeover.all))
+  with_tool(() => {
+    writing.prepare(takeover)
+    (before, undisturbed, after) = (answers_of("s"), run_command(writing.arguments), answers_of("s"))
+    var operation = 0
+    loop {
+      operation += 1
+      writing.prepare(takeover)
+      files = files_in("t")
+
+      // This turns away a command that only begins once t has the name.
+      holder = start_command("add t")
+      wait(1s)
+      (result, has_happened) = sim.pause_at_file_operation(
+        operation,
+        1m,
+        () => run_command(writing.arguments),
+        _ => takeover.happen(),
+      )
+
+      holder.signal(:kill)
+      _ = holder.wait_for_exit(1s)
+      if has_happened is none { break }
+
+      expect files_in("s") == files
+      if takeover is :deleted {
+        expect result == undisturbed or (result.exit_code == 2 and not result.stderr.is_empty())
+      } else if result.stderr.contains("another command") {
+        expect result.exit_code == 2 and answers_of("first") == before
+      } else {
+        expect result == undisturbed and answers_of("first") == after
+      }
+    }
+
+    expect operation > 1
+  })
+}
+
+test "an add leaves alone a store that's copied over its own" with scenarios {
+  (is_emptied, input) = (each(false, true), each("", "walk\t9\tx\n"))
+  with_tool(() => {
+    Writing.add.prepare(:moved)
+    adding = start_command("add s")
+    wait(1s)
+    if is_emptied { meddle(() => for name in io.list_names("s") { io.remove("s/{name}") }) }
+    for (name, contents) in files_in("t") { write_file("s/{name}", contents) }
+    files = files_in("s")
+
+    adding.type_text(input)
+    adding.close_input()
+    expect adding.wait_for_exit(1s) == 2 and files_in("s") == files
   })
 }
