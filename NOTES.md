@@ -23,6 +23,8 @@
 11. A combine never changes an input, and never leaves part of a store that passes for a whole one.
 12. No ID that `--exclude` lists is ever in the export. Rules 1 and 2 hold of the records that are left.
 13. The same records and the same list always give the same export, whatever the order of the list.
+14. A command that writes changes only the store that it began with, and never one that takes its name.
+    Exit 0 means that its work was saved there.
 
 ## Other rules
 - An ID that arrives twice in one category is one record, and appears once in a sample. If the copies'
@@ -61,6 +63,11 @@
 - SIGINT, SIGTERM and SIGHUP save the whole lines that were read. A kill loses those since the last save.
 - A save that failed or was killed may show in an export, and then be undone by a power cut.
 - Only one command writes to a store at a time. A second fails at once.
+- A writer carries on in its store if the folder is moved, or a link to it is pointed elsewhere. If the store
+  is deleted or another is copied over it, the writer stops with 2 when it next saves, and loses its unsaved
+  lines. It notices a copy by its manifest, so one that's under way during a save can still be spoiled.
+- A writer follows no link inside a store's folder, and stops with 2 at one. A reader follows those that
+  stay inside it.
 - Damage is found when its block is read. An export to standard output may have printed a correct
   start by then, so check the exit code. `--out` is written whole or not at all, and not in the store.
 - An export that's stopped by a signal leaves a hidden `.NAME.….saving~` beside its output, which can

@@ -114,13 +114,13 @@ src/contents.stet states the proviso.
   manifest. Repeats don't count.
 - Checking and opening a combine's inputs writes no file. NEW doesn't become a store until its keep has
   been checked against what the inputs discarded, and its manifest has been saved.
+- `init`, `add`, `compact` and `combine` open one folder to write in, once, and change files only through
+  it. So moving that folder or a link to it can't turn them on another store. Noticing that their store was
+  deleted or copied over is only tested.
 
-**Where the proofs stop.** They assume that a store's folder stays in place. **Don't move or replace one
-while a command is writing to it,** since that can destroy the store that takes its name
-([REVIEWS.md](REVIEWS.md)).
-
-Each proof is about one step, and they begin at a record with its priority and end at the fields of a
-line. They don't say that a command finishes, or never panics. So these are **only tested:**
+**Where the proofs stop.** Each proof is about one step, and they begin at a record with its priority and
+end at the fields of a line. They don't say that a command finishes, or never panics. So these are
+**only tested:**
 - That a store's `keep` and seed are the ones that you gave, and stay so. The proofs go by the `keep` in
   its manifest.
 - That runs and manifests read back, including a store from the first version, and that damage is noticed.

@@ -29,8 +29,8 @@ pub type Writer {
 }
 
 // Fails if the file exists.
-pub fn Writer.create(path: Path, salt: u32) -> Writer {
-  Writer { file: io.create_new(path, replacing: none), salt }
+pub fn Writer.create(folder: io.Folder, name: Str, salt: u32) -> Writer {
+  Writer { file: folder.create_new(name, replacing: none), salt }
 }
 
 pub fn Writer.add(edit self, bytes: [u8]) {

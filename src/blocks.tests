@@ -9,7 +9,7 @@ const salt = 7
 fn pattern(size: Size) -> List<u8> { List.filled_by(size, i => u8(i % 251)) }
 
 fn write_extents(contents: [List<u8>]) -> List<Extent> {
-  var writer = Writer.create("file", salt)
+  var writer = Writer.create(io.Folder.open_to_edit("."), "file", salt)
   extents = contents.map(bytes => {
     writer.add(bytes)
     writer.end_extent()

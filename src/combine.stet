@@ -16,7 +16,7 @@ pub data Options {
 
 pub fn create(target: Path, folders: Folders, options: Options) {
   // There's no store until a pool has been approved, and no input joins it after that.
-  claim before io.rename(_, _, _) { Pool.approve returned _ }
+  claim before io.Folder.rename(_, _, _, _, _) { Pool.approve returned _ }
   claim before Pool.add(_, _, _) { Pool.approve never called }
 
   var totals = inputs.check(target, folders, options.drops_sources)

@@ -10,28 +10,29 @@ pub type Draft { store: Store }
 
 // Makes a store, all or nothing. `fill` writes its run, and returns its manifest.
 pub fn create_from_draft<E>(
-  folder: Path,
+  path: Path,
   seed: u64,
   keep: SampleSize,
-  fill: fn(edit Draft) -> Manifest fails E | io.Error,
+  fill: fn(edit Draft) -> Manifest fails E | Problem | io.Error,
 ) {
   // There's no store until both the mark and the finished manifest have been saved.
-  claim before io.rename(_, _, _) {
+  claim before io.Folder.rename(_, _, _, _, _) {
     Draft.save.calls.size == 2 and Draft.save never failed
   } except [fill]
 
   // Nothing is removed from a folder that has more than a draft in it, or once it may be a store.
-  claim before io.remove(_, _) { obstacle_among returned none and io.rename never called } except [
-    fill,
-  ]
+  claim before io.Folder.remove(_, _, _) {
+    obstacle_among returned none and io.Folder.rename never called
+  } except [fill]
 
-  is_new_folder = not io.exists(folder)
-  io.make_folders(folder)
+  is_new_folder = not io.exists(path)
+  io.make_folders(path)
+  (folder, lock) = open_and_lock(path)
+  if obstacle_among(folder.list_names()) is some(problem) { fail problem }
+
   var draft = Draft {
-    store: Store { manifest: Manifest { seed, keep }, folder, lock: lock(folder) },
+    store: Store { manifest: Manifest { seed, keep }, manifest_file: none, folder, lock },
   }
-
-  if obstacle_among(io.list_names(folder)) is some(problem) { fail problem }
 
   {
     // What an earlier attempt left goes first, since it may have filled the disk.
@@ -41,12 +42,18 @@ pub fn create_from_draft<E>(
     draft.save(manifest)
   } catch failure {
     // If this fails too, the next attempt clears up, and the first failure is the one to report.
-    draft.abandon(is_new_folder) catch _ {}
+    {
+      draft.abandon()
+      if is_new_folder { draft.remove_folder(path) }
+    } catch _ {}
+
     fail failure
   }
 
+  draft.store.check_not_replaced()
+
   // A rename that fails may still have happened, so nothing is removed after it.
-  io.rename("{folder}/{draft_name}", "{folder}/{manifest_name}")
+  draft.store.folder.rename(draft_name, manifest_name)
 }
 
 // Why a folder with these names in it can't take a draft.
@@ -72,25 +79,33 @@ pub fn Draft.replace_run<E>(edit self, fill: fn(edit runs.Writer) fails E | io.E
   @store.add_run(fill)
   run = @store.manifest.runs.pop() else panic("a run was just added")
   @store.remove_runs(number => number != run.number)
-  OpenRun.open(@store.folder, @store.manifest.seed, run)
+  OpenRun.open(:held(@store.folder), @store.manifest.seed, run) catch Damaged(_) {
+    fail Problem.replaced
+  }
 }
 
 pub fn Draft.next_run(self) -> Size { @store.manifest.next_run }
 
-fn Draft.save(self, manifest: Manifest) {
-  io.save("{@store.folder}/{draft_name}", manifest.encode())
-}
+fn Draft.save(self, manifest: Manifest) { @store.folder.save(draft_name, manifest.encode()) }
 
 fn Draft.clear(self) {
-  _ = file_changes.remove_temps(@store.folder)
+  @store.remove_temps()
   @store.remove_runs(_ => true)
 }
 
-fn Draft.abandon(self, is_new_folder: Bool) {
+fn Draft.abandon(self) {
   @clear()
 
   // Runs that outlived the mark would be taken for a damaged store's.
-  io.sync(@store.folder)
-  io.remove("{@store.folder}/{draft_name}")
-  if is_new_folder { _ = io.remove_folder_if_empty(@store.folder) }
+  @store.folder.sync()
+  @store.folder.remove(draft_name)
+}
+
+// A folder can only be removed by its name, which another may have taken.
+fn Draft.remove_folder(self, path: Path) {
+  if io.stat(path) is some(named)
+      and @store.folder.stat() is some(own)
+      and named.is_same_file(own) {
+    _ = io.remove_folder_if_empty(path)
+  }
 }

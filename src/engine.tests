@@ -1,4 +1,3 @@
-import file_changes
 import io
 import random
 import system { FakeDisk }
@@ -176,7 +175,7 @@ test "a store can be opened when a killed writer's run has filled the disk" {
 
 test "opening a store removes the temporary file of a save that was killed" {
   _ = new_engine(keep: 5)
-  _ = file_changes.create_temp("s")
+  Fs.write_file("s/.manifest.a1f6d4953bacabe4.saving~", "half")
   expect io.list_names("s").size == 2
   _ = Store.open("s")
   expect io.list_names("s") == ["manifest"]

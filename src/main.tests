@@ -21,6 +21,11 @@ fn failure(exit_code: Int, message: Str) -> CommandResult {
   CommandResult { exit_code, stderr: "sampler: {message}\n" }
 }
 
+// Does to the machine's files what another program might.
+fn meddle(change: fn() fails io.Error) {
+  main_host().run_function(() => change() catch e { panic("{e}") })
+}
+
 test "a new store remembers its settings" with scenarios {
   with_tool(() => {
     expect run_command("init s --keep 3 --seed 18446744073709551615") == CommandResult {}
@@ -734,9 +739,7 @@ test "whatever fails, a combine happens completely or not at all" with scenarios
 // Leaves in "all" what a combine does that's killed just before its last step.
 fn leave_unfinished_combine() {
   _ = output_of("combine all b")
-  main_host().run_function(() => {
-    io.rename("all/manifest", "all/manifest.combining") catch e { panic("{e}") }
-  })
+  meddle(() => io.rename("all/manifest", "all/manifest.combining"))
 }
 
 test "whatever fails, a combine changes no input, and is complete or can be run again"
@@ -811,17 +814,30 @@ test "a combined store that has lost its manifest isn't taken for an unfinished 
   })
 }
 
+test "a store can be read through links in its folder, or with no right to list it" with scenarios {
+  with_tool(() => {
+    fill_store()
+    sample = run_command("export s -n 3")
+    meddle(() => {
+      for name in io.list_names("s") {
+        io.rename("s/{name}", "s/real-{name}")
+        file_details.make_symlink_below(io.Folder.open_to_edit("s"), name, "real-{name}")
+      }
+
+      file_details.chmod("s", 0o111)
+    })
+
+    expect run_command("export s -n 3") == sample
+  })
+}
+
 test "an input may be read-only, or in the middle of an add" with scenarios {
   with_tool(() => {
     fill_rigs()
     _ = output_of("combine earlier a b")
-    main_host().run_function(() => {
-      {
-        for name in io.list_names("a") { file_details.chmod("a/{name}", 0o444) }
-        file_details.chmod("a", 0o555)
-      } catch e {
-        panic("{e}")
-      }
+    meddle(() => {
+      for name in io.list_names("a") { file_details.chmod("a/{name}", 0o444) }
+      file_details.chmod("a", 0o555)
     })
 
     expect run_command("compact a").exit_code == 2
@@ -978,11 +994,6 @@ test "a second list adds to the first" with scenarios {
   })
 }
 
-// Does to the machine's files what another program might.
-fn meddle(change: fn() fails io.Error) {
-  main_host().run_function(() => change() catch e { panic("{e}") })
-}
-
 test "an add leaves alone a store that takes its folder's name" with scenarios {
   with_tool(() => {
     _ = output_of("init lab --keep 3")
@@ -1034,11 +1045,11 @@ fn Takeover.happen(self) {
   })
 }
 
-table Writing     | arguments: Str | has_store: Bool {
-  init            | "init s --keep 3" | false
-  add             | "add s in" | true
-  compact         | "compact s" | true
-  combine         | "combine s input" | false
+table Writing     | arguments: Str             | has_store: Bool {
+  init            | "init s --keep 3"          | false
+  add             | "add s in"                 | true
+  compact         | "compact s"                | true
+  combine         | "combine s input"          | false
   refused_combine | "combine s input --keep 9" | false
 }
 
@@ -1070,7 +1081,8 @@ test "whenever another store takes its name, a writer changes only the one that 
   (writing, takeover) = (each(Writing.all), each(Takeover.all))
   with_tool(() => {
     writing.prepare(takeover)
-    (before, undisturbed, after) = (answers_of("s"), run_command(writing.arguments), answers_of("s"))
+    (before, undisturbed, after) =
+      (answers_of("s"), run_command(writing.arguments), answers_of("s"))
     var operation = 0
     loop {
       operation += 1
@@ -1111,7 +1123,10 @@ test "an add leaves alone a store that's copied over its own" with scenarios {
     Writing.add.prepare(:moved)
     adding = start_command("add s")
     wait(1s)
-    if is_emptied { meddle(() => for name in io.list_names("s") { io.remove("s/{name}") }) }
+    if is_emptied {
+      meddle(() => for name in io.list_names("s") { io.remove("s/{name}") })
+    }
+
     for (name, contents) in files_in("t") { write_file("s/{name}", contents) }
     files = files_in("s")
 

@@ -6,6 +6,7 @@ import io
 import leb128
 import ./blocks { Damaged, Extent }
 import ./contents { Contents }
+import ./folders { Folder }
 import ./records { Priority, Record }
 
 // What a summary says of one record.
@@ -76,7 +77,7 @@ spec fn records_in(ended: [EndedSection], category: Str) -> [Record] {
 
 pub spec fn Writer.written(self, category: Str) -> [Record] { records_in(@ended, category) }
 
-pub fn Writer.create(folder: Path, seed: u64, number: Size) -> Writer {
+pub fn Writer.create(folder: io.Folder, seed: u64, number: Size) -> Writer {
   claim if succeeds {
     result.run.number == number
       and result.added.is_empty()
@@ -87,8 +88,8 @@ pub fn Writer.create(folder: Path, seed: u64, number: Size) -> Writer {
   summary = summary_name(number)
   bodies = bodies_name(number)
   Writer {
-    summary: blocks.Writer.create("{folder}/{summary}", salt(seed, run, summary)),
-    bodies: blocks.Writer.create("{folder}/{bodies}", salt(seed, run, bodies)),
+    summary: blocks.Writer.create(folder, summary, salt(seed, run, summary)),
+    bodies: blocks.Writer.create(folder, bodies, salt(seed, run, bodies)),
     run,
   }
 }
@@ -158,22 +159,24 @@ pub type OpenRun {
   bodies_salt: u32,
 }
 
-pub fn OpenRun.open(folder: Path, seed: u64, run: Run) -> OpenRun {
+pub fn OpenRun.open(folder: Folder, seed: u64, run: Run) -> OpenRun {
   summary = summary_name(run.number)
   bodies = bodies_name(run.number)
   OpenRun {
     run,
-    summary: open_listed("{folder}/{summary}"),
+    summary: open_listed(folder, summary),
     summary_salt: salt(seed, run, summary),
-    bodies: open_listed("{folder}/{bodies}"),
+    bodies: open_listed(folder, bodies),
     bodies_salt: salt(seed, run, bodies),
   }
 }
 
 pub spec fn listing(open_runs: [OpenRun]) -> [Run] { open_runs.map(open_run => open_run.run) }
 
-fn open_listed(path: Path) -> io.File {
-  io.open(path) catch io.Error { reason: :missing, .. } { fail Damaged { file: path.display() } }
+fn open_listed(folder: Folder, name: Str) -> io.File {
+  folder.open(name) catch io.Error { reason: :missing, .. } {
+    fail Damaged { file: folder.name_of(name) }
+  }
 }
 
 // A category that the run doesn't have reads as an empty section.

@@ -8,7 +8,7 @@ with Fs, Disk, FileInfo, FileControl = FakeDisk.new()
 const seed = 42
 
 fn write_run(number: Size, sections: [(Text, List<Record>)]) -> Run {
-  var writer = Writer.create(".", seed, number)
+  var writer = Writer.create(io.Folder.open_to_edit("."), seed, number)
   for (category, section) in sections {
     for record in section { writer.add(record) }
     writer.end_section(category)
@@ -18,7 +18,7 @@ fn write_run(number: Size, sections: [(Text, List<Record>)]) -> Run {
 }
 
 fn read_section(run: Run, category: Str) -> List<Record> {
-  open_run = OpenRun.open(".", seed, run)
+  open_run = OpenRun.open(:at("."), seed, run)
   var reader = open_run.records(category), found = List<Record>()
   while reader.next() is some(record) { found.push(record) }
   found
@@ -47,7 +47,7 @@ test "long records and long sections read back, and the summary alone has their 
   run = write_run(1, [("sit", three_records()), ("walk", written)])
   expect read_section(run, "walk") == written
 
-  open_run = OpenRun.open(".", seed, run)
+  open_run = OpenRun.open(:at("."), seed, run)
   var reader = open_run.entries("walk"), priorities = List<Priority>()
   while reader.next() is some(entry) { priorities.push(entry.priority) }
   expect priorities == written.map(record => record.priority)

@@ -14,14 +14,14 @@ fn tightened(keep: SampleSize, priorities: [List<Priority>]) -> (Priority?, List
   io.make_folders("s")
   var manifest = Manifest { seed: 0, keep, categories: Map.of_pairs([("a", Category())]) }
   for number, run_priorities in priorities {
-    var writer = runs.Writer.create("s", 0, number)
+    var writer = runs.Writer.create(io.Folder.open_to_edit("s"), 0, number)
     for i, priority in run_priorities { writer.add(Record { priority, id: [u8(i)], payload: [] }) }
     writer.end_section("a")
     manifest.runs.push(writer.finish())
     io.save("s/{runs.bodies_name(number)}", "")
   }
 
-  open_runs = manifest.runs.map(run => OpenRun.open("s", 0, run))
+  open_runs = manifest.runs.map(run => OpenRun.open(:at("s"), 0, run))
   tighten(edit manifest, open_runs, "a")
   (manifest.category("a").threshold, manifest.runs.map(run => Int(run.section("a").live.records)))
 }

@@ -1,0 +1,44 @@
+// Reads the files in a store's folder.
+import io
+
+// A writer goes by the folder that it holds open, whatever that's called by now. A reader goes by
+// path, which also follows links within the folder, and needs no right to list it.
+pub type Folder = at(Path) | held(read io.Folder)
+
+pub fn Folder.open(self, name: Str) -> io.File {
+  match self {
+    :at(path) => io.open("{path}/{name}")
+    :held(folder) => folder.open(name)
+  }
+}
+
+// Returns none if there's no such file.
+pub fn Folder.read(self, name: Str) -> List<u8>? {
+  match self {
+    :at(path) => io.read("{path}/{name}")
+    :held(folder) => folder.read(name)
+  } catch io.Error { reason: :missing | :not_folder, .. } {
+    none
+  }
+}
+
+// A folder that isn't there has none.
+pub fn Folder.names(self) -> List<Text> {
+  match self {
+    :at(path) => io.list_names(path)
+    :held(folder) => folder.list_names()
+  } catch io.Error { reason: :missing | :not_folder, .. } {
+    []
+  }
+}
+
+// What a message calls this file.
+pub fn Folder.name_of(self, name: Str) -> Text {
+  match self {
+    :at(path) => {
+      file: Path = "{path}/{name}"
+      file.display()
+    }
+    :held(folder) => folder.name_of(name)
+  }
+}
