@@ -1135,3 +1135,35 @@ test "an add leaves alone a store that's copied over its own" with scenarios {
     expect adding.wait_for_exit(1s) == 2 and files_in("s") == files
   })
 }
+
+// The files and the records of the ticket about lists that were lost or didn't match.
+fn fill_lists() {
+  _ = output_of("init lab --keep 5 --seed 7")
+  _ = output_of(
+    "add lab",
+    ["3", "5", "1", "6", "11", "9"].map(id => "walk\t{id}\tw{id}\n").join(""),
+  )
+  write_file("bad.txt", "11\n")
+  write_file("sheet.txt", "\u{feff}1\r\n")
+}
+
+test "a list in UTF-16, with no line feeds or joined from two sheets is a mistake" with scenarios {
+  outputs = each("", " -o out --counts counts")
+  (file, contents, reason) = each(
+    (
+      "wide.txt",
+      "1\u{0}1\u{0}\r\u{0}\n\u{0}1\u{0}\r\u{0}\n\u{0}",
+      "line 1: an ID can't have a NUL byte",
+    ),
+    ("mac.txt", "11\r1\r", "line 1: an ID can't have a carriage return"),
+    ("joined.txt", "\u{feff}11\r\n\u{feff}1\r\n", "line 2: an ID can't have a byte-order mark"),
+  )
+
+  with_tool(() => {
+    fill_lists()
+    write_file(file, contents)
+    expect run_command("export lab --size 2 --exclude sheet.txt --exclude {file}{outputs}")
+      == failure(2, "{file}: {reason}")
+    expect read_file("out") is none and read_file("counts") is none
+  })
+}
