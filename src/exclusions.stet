@@ -6,9 +6,18 @@ import ./records { Ids }
 pub data TabInLine { file: Text, line_number: Int }
 
 pub fn load(paths: [Path]) -> Ids {
+  // An ID with any of these is two IDs, or is in another encoding, so it would leave nothing out.
+  claim if succeeds {
+    every id in result { is_plain(id) }
+  }
+
   var ids = Ids()
   for path in paths { add_listed(edit ids, path) }
   ids
+}
+
+spec fn is_plain(id: [u8]) -> Bool {
+  not (id.has('\t') or id.has(0) or id.has('\r') or id.contains("\u{feff}"))
 }
 
 fn add_listed(edit ids: Ids, path: Path) {

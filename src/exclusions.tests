@@ -35,3 +35,45 @@ test "the first line with a tab is reported, and empty lines are counted" {
   line = each("walk\t5", "\t", "5\t\r")
   expect loaded("1\n\n\r\n{line}\n\t") fails TabInLine { file: "list", line_number: 4 }
 }
+
+type Id = Int where 1 <= it <= 99
+
+table LineEnd | bytes: Str {
+  unix        | "\n"
+  windows     | "\r\n"
+  old_mac     | "\r"
+  doubled     | "\r\r\n"
+  reversed    | "\n\r"
+  nul         | "\u{0}"
+}
+
+type Encoding = utf8 | utf16_little | utf16_big | utf32_little
+
+// A list as some editor or spreadsheet might save it.
+data Sheet { ids: List<Id>, line_end: LineEnd, has_mark: Bool, encoding: Encoding }
+
+fn Sheet.saved(self) -> List<u8> {
+  lines = @ids.map(id => "{id}{@line_end.bytes}").join("")
+  text = if @has_mark { "\u{feff}" + lines } else { lines }
+  codes = text.char_list().map(char => Int(char))
+  match @encoding {
+    :utf8 => text.into_bytes()
+    :utf16_little => codes.flat_map(code => concat([u16(code).le_bytes()]))
+    :utf16_big => codes.flat_map(code => concat([u16(code).be_bytes()]))
+    :utf32_little => codes.flat_map(code => concat([u32(code).le_bytes()]))
+  }
+}
+
+test "however lists are saved and joined, all of their IDs are loaded or else it fails" (
+  sheets: List<Sheet>,
+) {
+  filled = sheets.filter(sheet => not sheet.ids.is_empty())
+  ids = loaded(filled.flat_map(sheet => sheet.saved())) catch _ {
+    expect not (filled.size == 1
+      and filled[0].encoding is :utf8
+      and filled[0].line_end is :unix | :windows)
+    return
+  }
+
+  expect ids == Set.of(filled.flat_map(sheet => sheet.ids).map(id => "{id}".into_bytes()))
+}
