@@ -39,9 +39,12 @@ refused export or combine, and 4 for a damaged store. An export that can't write
 `export --exclude FILE` leaves the listed IDs out of every category, and the next-lowest records take
 their places. `seen` still counts them, `sampled` is the number written, and the store doesn't change.
 - Each line is an ID, matched byte for byte, once a UTF-8 byte-order mark at the start of the file and one
-  carriage return at the end of the line are dropped. So a list that's saved as UTF-16 won't match.
-- Empty lines, repeats and unknown IDs are ignored. A line with a tab, or a FILE that can't be read, exits
-  with 2 and exports nothing.
+  carriage return at the end of the line are dropped.
+- A line that still has a tab, a NUL byte, a carriage return or a UTF-8 byte-order mark exits with 2 and
+  exports nothing, as does a FILE that can't be read. That catches UTF-16, and spreadsheet lists that were
+  joined by `cat`, which can each have an `--exclude` instead.
+- **So an ID with a NUL byte, a carriage return or a byte-order mark can be added, but not listed.**
+- Empty lines, repeats and unknown IDs are ignored.
 - A category that has had too few others gives all of those, provided that it has discarded nothing.
 - **Leave room between `--size` and `--keep`.** If a category has discarded records, and fewer than `--size`
   of those that it keeps are unlisted, the export is refused (3).
@@ -102,8 +105,9 @@ src/contents.stet states the proviso.
 **Proved outright**
 - Counting and tightening never loosen a threshold.
 - With no ID listed, a size up to `keep` is never refused. A refused export writes no sample and no counts.
-- An export writes nothing until its list has loaded, and no record with an ID that was loaded. Getting
-  the IDs from the file is only tested.
+- An export writes nothing until its list has loaded, and no record with an ID that was loaded. No loaded ID
+  has a tab, a NUL byte, a carriage return or a byte-order mark. That every line is either loaded or
+  reported is only tested.
 - An export writes no counts until it has synced the sample's file or finished its stream. That the sync
   comes after the last record is only tested. It fails if it can't write counts to standard error.
 - A new run only joins the manifest after it has been finished and a sync has followed. A save removes the

@@ -20,20 +20,37 @@ test "a list may be empty" {
 }
 
 test "an ID is the whole line, byte for byte" {
-  ids: List<Str> = [" 1", "1 ", "01", " ", "a", "A", "1,2", "\"3\"", "4\r5", "\r6"]
+  ids: List<Str> = [" 1", "1 ", "01", " ", "a", "A", "1,2", "\"3\"", "\u{fefe}"]
   expect loaded(ids.join("\n")) == ids_of(ids)
-  expect loaded([0xff, 0, '\n']).keys() == [[0xff, 0]]
+  expect loaded([0xff, 0xef, 0xbb, '\n']).keys() == [[0xff, 0xef, 0xbb]]
 }
 
 test "only one carriage return is dropped, and only a mark that begins the file" {
-  expect loaded("1\r\r\n2\r\r") == ids_of(["1\r", "2\r"])
-  expect loaded("\u{feff}\u{feff}1\n\u{feff}2") == ids_of(["\u{feff}1", "\u{feff}2"])
-  expect loaded("\n\u{feff}1") == ids_of(["\u{feff}1"])
+  (text, line_number, flaw) = each(
+    ("1\r\r\n2", 1, Flaw.carriage_return),
+    ("1\n2\r\r", 2, Flaw.carriage_return),
+    ("\u{feff}\u{feff}1", 1, Flaw.mark),
+    ("\n\u{feff}1", 2, Flaw.mark),
+  )
+
+  expect loaded(text) fails BadLine(bad) and bad == BadLine { file: "list", line_number, flaw }
 }
 
-test "the first line with a tab is reported, and empty lines are counted" {
-  line = each("walk\t5", "\t", "5\t\r")
-  expect loaded("1\n\n\r\n{line}\n\t") fails TabInLine { file: "list", line_number: 4 }
+test "the first bad line is reported, and empty lines are counted" {
+  (line, flaw) = each(
+    ("walk\t5", Flaw.tab),
+    ("\t", Flaw.tab),
+    ("5\t\r", Flaw.tab),
+    ("\u{0}\r\t", Flaw.tab),
+    ("\u{0}", Flaw.nul),
+    ("4\r5", Flaw.carriage_return),
+    ("\r6", Flaw.carriage_return),
+    ("4\u{feff}5", Flaw.mark),
+    ("\u{feff}\r", Flaw.mark),
+  )
+
+  expect loaded("1\n\n\r\n{line}\n\t") fails BadLine(bad)
+    and bad == BadLine { file: "list", line_number: 4, flaw }
 }
 
 type Id = Int where 1 <= it <= 99

@@ -233,8 +233,10 @@ fn main() -> u8 {
         taken = changed.lines.with_noun("line", "lines")
         report(:failed, "the input doesn't begin with the {taken} that this source had before")
       }
-      exclusions.TabInLine(tab) =>
-        report(:failed, "{tab.file}: line {tab.line_number}: an ID can't have a tab")
+      exclusions.BadLine(bad) => report(
+        :failed,
+        "{bad.file}: line {bad.line_number}: an ID can't have {bad.flaw.description}",
+      )
       samples.UnknownCategory(unknown) =>
         report(:failed, "the store hasn't seen the category {unknown.name}")
       samples.NeedsDiscarded(refusal) => report(
