@@ -1167,3 +1167,20 @@ test "a list in UTF-16, with no line feeds or joined from two sheets is a mistak
     expect read_file("out") is none and read_file("counts") is none
   })
 }
+
+test "an output can't replace a list" with scenarios {
+  with_tool(() => {
+    fill_lists()
+    export = "export lab --size 2 --exclude sheet.txt --exclude bad.txt"
+    expect run_command("{export} --out ./bad.txt --counts counts")
+      == failure(2, "bad.txt: an output would overwrite this list")
+    expect run_command("{export} --out out --counts sheet.txt")
+      == failure(2, "sheet.txt: an output would overwrite this list")
+
+    expect read_file("out") is none and read_file("counts") is none
+    expect run_command(export) == CommandResult {
+      stdout: "walk\t5\tw5\nwalk\t9\tw9\n",
+      stderr: "category\tseen\tsampled\nwalk\t6\t2\n",
+    }
+  })
+}
