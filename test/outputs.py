@@ -13,8 +13,9 @@ COUNTS = "category\tseen\tsampled\nwalk\t1\t1\n"
 EARLIER = "earlier\n"
 
 
-def export(words):
-    """Exports a new store in a new folder, where the files a and b exist. `words` go to a shell."""
+def export(words, first=":"):
+    """Exports a new store in a new folder, where the files a and b exist. `words` go to a shell,
+    after the command `first`."""
     os.chdir(tempfile.mkdtemp(dir=TOP))
     subprocess.run([PROGRAM, "init", "store", "--keep", "1"], check=True)
     subprocess.run([PROGRAM, "add", "store"], input=SAMPLE, text=True, check=True)
@@ -23,7 +24,8 @@ def export(words):
     for name in "a", "b", "new":
         os.symlink(name, f"to-{name}")
     os.symlink("store/run-2.bodies", "to-store")
-    command = f'"$PROGRAM" export store --size 1 {words}'
+    os.symlink(".", "here")
+    command = f'{first}; "$PROGRAM" export store --size 1 {words}'
     return subprocess.run(command, shell=True, capture_output=True, text=True)
 
 
@@ -76,3 +78,35 @@ for out, counts in permutations(PIPES + ["/dev/null", "a"], 2):
 
 # But one pipe can't be named for both.
 assert export("--out /dev/fd/3 --counts /dev/fd/3 3>&1").returncode == 2
+
+
+def spellings(name):
+    return [name, f"./{name}", f"store/../{name}", f'"$PWD"/{name}', f"to-{name}", f"here/to-{name}"]
+
+
+# However a list and an output are named, the list is left as it was. The export is refused if they
+# are one file, and otherwise goes ahead. A second hard link to the list changes neither.
+LISTS = [f"--exclude {name} --exclude /dev/null" for name in spellings("a")]
+LISTS += ["--exclude /dev/null --exclude /dev/stdin < a", "--exclude /dev/fd/3 3< a"]
+for first, listed, name in product([":", "ln a twin"], LISTS, ["a", "b"]):
+    outputs = [f"{option} {path}" for option in ("--out", "--counts") for path in spellings(name)]
+    for output in outputs + [f">> {name}", f"--counts /dev/stdout 1<> {name}"]:
+        result = export(f"{listed} {output}", first)
+        case = (first, listed, output, result.stderr)
+        assert read("a") == EARLIER, case
+        if name == "a":
+            assert result.returncode == 2 and "this list" in result.stderr and not result.stdout, case
+        else:
+            assert result.returncode == 0 and "walk" in read("b"), case
+
+# An output takes over just its own name, so that can be another hard link to a list.
+assert export("--exclude a --out twin", "ln a twin").returncode == 0
+assert (read("a"), read("twin")) == (EARLIER, SAMPLE)
+
+# Here the shell has emptied the list already, so the sample would have the IDs that it listed.
+assert export("--exclude a > a").returncode == 2
+
+# A device or a pipe has nothing to lose.
+assert export("--exclude /dev/null --out /dev/null").stderr == COUNTS
+assert export("--exclude /dev/null --counts /dev/null").stdout == SAMPLE
+assert export("--exclude p --out p & : > p; cat p", "mkfifo p").stdout == SAMPLE
