@@ -25,7 +25,7 @@
 13. The same records and the same list always give the same export, whatever the order of the list.
 14. A command that writes changes only the store that it began with, and never one that takes its name.
     Exit 0 means that its work was saved there.
-15. An export never goes ahead on a list that has a bad line.
+15. An export never replaces one of its lists, or goes ahead on one that has a bad line.
 
 ## Other rules
 - An ID that arrives twice in one category is one record, and appears once in a sample. If the copies'
@@ -47,8 +47,10 @@
 - Listed records count towards `--keep`. Only a category's lowest `--keep` can take their places, even if
   higher ones are still on disk.
 - If `--exclude` is given more than once, the IDs of all its files are left out.
-- The list is read first, and held in memory. So it can be a pipe, a mistake in it is reported ahead of a
-  refusal or a damaged store, and an output that names the same file replaces it.
+- The list is read first, and held in memory. So it can be a pipe, and a mistake in it is reported ahead of a
+  refusal or a damaged store.
+- An output that's redirected to a list, by `>` or `>>`, is a mistake too, though `>` has emptied the list
+  by then. `--out` or `--counts` may name another hard link to a list, since only that name is replaced.
 - Only a list's first bad line is reported. Empty lines count towards its number. The message names one
   thing in it: a tab, or else a NUL byte, a carriage return or a byte-order mark, in that order.
 - A sample has its categories in the byte order of their names, each from its lowest priority up. IDs

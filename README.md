@@ -45,6 +45,7 @@ their places. `seen` still counts them, `sampled` is the number written, and the
   joined by `cat`, which can each have an `--exclude` instead.
 - **So an ID with a NUL byte, a carriage return or a byte-order mark can be added, but not listed.**
 - Empty lines, repeats and unknown IDs are ignored.
+- If an output would overwrite a list, under any name, the export exits with 2 and writes nothing.
 - A category that has had too few others gives all of those, provided that it has discarded nothing.
 - **Leave room between `--size` and `--keep`.** If a category has discarded records, and fewer than `--size`
   of those that it keeps are unlisted, the export is refused (3).
@@ -137,7 +138,7 @@ end at the fields of a line. They don't say that a command finishes, or never pa
 - The rest of `combine`: its mistakes, sources and `rejected`, that it saves what it gathered, changes no input,
   and leaves all of a store or none. Stores that are combined, added to and combined again are compared
   with a model, and fifty with one store that took all their lines (test/combine.py).
-- What a failed export leaves, and that its outputs don't overwrite each other or the store
+- What a failed export leaves, and that its outputs don't overwrite each other, a list or the store
   (test/outputs.py).
 - That thresholds do tighten, that `compact` leaves no surplus, and that the files stay near the size of
   the sample. Replayed input can take several times as much.

@@ -143,9 +143,11 @@ fn export(folder: Path, options: Export) {
 
   out = options.out?.path()
   counts = options.counts?.path()
+  lists = options.exclude.map(file => file.path())
   outputs.check(folder, out, counts)
+  outputs.check_lists(lists, out, counts)
 
-  excluded = exclusions.load(options.exclude.map(file => file.path()))
+  excluded = exclusions.load(lists)
   snapshot = Snapshot.open(folder)
   sample = samples.approve(snapshot, options.category, options.size, excluded)
 
@@ -229,6 +231,8 @@ fn main() -> u8 {
       store.Problem(problem) => report(:failed, problem.message)
       inputs.Mistake(mistake) => report(:failed, "{mistake.folder}: {mistake.reason}")
       outputs.Misuse(misuse) => report(:failed, misuse.message)
+      outputs.OverwritesList(clash) =>
+        report(:failed, "{clash.list}: an output would overwrite this list")
       feed.SourceChanged(changed) => {
         taken = changed.lines.with_noun("line", "lines")
         report(:failed, "the input doesn't begin with the {taken} that this source had before")

@@ -979,6 +979,7 @@ test "whatever fails, an export goes by all of its list or saves no sample" with
     fill_lab()
     for file in ["out", "list"] { write_file(file, list) }
     result = simulate(() => run_command("export lab -n 2 -c walk --exclude list -o {out}"))
+    expect read_file("list") == list
     if result.exit_code == 0 or read_file(out) != list {
       expect read_file(out) == "walk\t5\tw5\nwalk\t9\tw9\n"
     }

@@ -9,6 +9,8 @@ pub table Misuse  | message: Str {
   replaces_stderr | "--out would replace the file that the counts are sent to"
 }
 
+pub data OverwritesList { list: Text }
+
 // The file that saving this output makes or replaces, past any links. It's none for an output
 // that's written as it comes: a standard stream, a pipe or a device.
 pub fn saved_file(output: Path?) -> Path? {
@@ -42,6 +44,23 @@ pub fn check(store: Path, out: Path?, counts: Path?) {
   if counts is none and sample_file is some(file) and io.is_same_file(file, "/dev/stderr") {
     fail Misuse.replaces_stderr
   }
+}
+
+pub fn check_lists(lists: [Path], out: Path?, counts: Path?) {
+  for list in lists {
+    if overwrites(out else "/dev/stdout", list) or overwrites(counts else "/dev/stderr", list) {
+      fail OverwritesList { list: list.display() }
+    }
+  }
+}
+
+fn overwrites(output: Path, list: Path) -> Bool {
+  listed = file_details.metadata(list, follow: true) else return false
+  if listed.kind is not :file or not io.is_same_file(output, list) { return false }
+
+  // A stream is written in place. A save replaces one name, which may be another hard link's.
+  file = saved_file(output) else return true
+  listed.links == 1 or io.is_within(file, list)
 }
 
 // Leaves out a pipe or a device, which has nothing to overwrite, and may have no real path.
