@@ -197,3 +197,26 @@ test "a replaced run that a crash left stays until the manifest is durable" {
   _ = Store.open("s")
   expect not io.exists("s/run-1.bodies")
 }
+
+fn bytes_written() -> Int { Disk.write_at.calls.sum(call => call.args.data.size) }
+
+fn Engine.offer_range(edit self, category: Str, first: Size, count: Size, payload: Str) {
+  for id in first..first + count {
+    @offer(Line { category, id: "{id}", payload }, records.priority_of("{id}", 0))
+  }
+}
+
+test "small records that keep repeating don't get large ones rewritten" {
+  var engine = new_engine(keep: 10)
+  engine.offer_range("clip", 0, 10, "x".repeat(20_000))
+  engine.save()
+
+  (store_bytes, written_before) = (bytes_in_runs(), bytes_written())
+  for _ in 0..30 {
+    for status in 0..3 { engine.offer_range("status{status}", 0, 10, "ok") }
+    engine.save()
+  }
+
+  expect bytes_written() - written_before < store_bytes
+  expect bytes_in_runs() < store_bytes + 8 * 30 * 20
+}
