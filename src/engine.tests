@@ -198,7 +198,14 @@ test "a replaced run that a crash left stays until the manifest is durable" {
   expect not io.exists("s/run-1.bodies")
 }
 
-fn bytes_written() -> Int { Disk.write_at.calls.sum(call => call.args.data.size) }
+// This leaves out manifests, which every save writes.
+fn bytes_written() -> Int {
+  Disk.write_at.calls.sum(call => if call.args.data.starts_with("sampler store") {
+    0
+  } else {
+    call.args.data.size
+  })
+}
 
 fn Engine.offer_range(edit self, category: Str, first: Size, count: Size, payload: Str) {
   for id in first..first + count {
@@ -219,4 +226,37 @@ test "small records that keep repeating don't get large ones rewritten" {
 
   expect bytes_written() - written_before < store_bytes
   expect bytes_in_runs() < store_bytes + 8 * 30 * 20
+}
+
+type Few = Int where 1 <= it <= 6
+
+// Small records that are sent again and again. The categories 1 and 2 also have large ones.
+data Beat { category: Few, count: Keep, period: Few }
+
+test "whatever repeats, the writing is in step with the input, and the files don't grow" (
+  keep: Keep,
+  large_batches: [Few; 4],
+  is_compacted: Bool,
+  beats: [Beat; 4],
+) {
+  var engine = new_engine(keep)
+  for at, count in large_batches {
+    engine.offer_range("{1 + at % 2}", 100 + 10 * at, count, "x".repeat(10_000))
+    engine.save()
+  }
+
+  if is_compacted { engine.compact() }
+  (store_bytes, written_before) = (bytes_in_runs(), bytes_written())
+  round_bytes = 20 * beats.sum(beat => beat.count)
+  for round in 1..=40 {
+    for beat in beats {
+      if round % beat.period == 0 { engine.offer_range("{beat.category}", 0, beat.count, "ok") }
+    }
+
+    engine.save()
+
+    // Small records can take the places of large ones, whose runs are then worth rewriting once.
+    expect bytes_written() - written_before < store_bytes + 3 * round * round_bytes
+    expect bytes_in_runs() < store_bytes + 16 * round_bytes
+  }
 }
