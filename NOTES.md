@@ -33,8 +33,9 @@
 - The counts are of arrivals, so they include repeats.
 - A record is discarded as soon as its category has `--keep` lower records, even if its bytes are
   still on disk. So a refusal doesn't depend on merge history.
-- Repeats only cause a rewrite once they take categories far past `--keep`. Otherwise they go when eight
-  runs of a size are merged, so adding one file seven times can take seven times its room until `compact`.
+- Repeats only cause a rewrite once they take categories far past `--keep`, and seem to be most of the
+  store's bytes. Otherwise they go when eight runs of a size are merged, so adding one file seven times can
+  take seven times its room until `compact`.
 - There's no limit on categories. All their counts are in memory, and in every save.
 - An earlier manifest whose runs are all still there is an earlier store, as in a copy made during an
   `add`, so the next writer removes the later runs.

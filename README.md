@@ -142,6 +142,7 @@ end at the fields of a line. They don't say that a command finishes, or never pa
   (test/outputs.py).
 - That thresholds do tighten, that `compact` leaves no surplus, and that the files stay near the size of
   the sample. Replayed input can take several times as much.
+- That small records which keep repeating don't get large ones written again and again (test/repeats.py).
 - That `add`, `export`, `compact` and `combine` need at most 8 MB more memory for a sample that's 16
   times as large (test/memory.py, which can't see below about 14 MB).
 

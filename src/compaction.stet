@@ -40,7 +40,8 @@ pub fn next_rewrite(listed: [Run]) -> List<Run> {
 }
 
 // A ranking leaves about `keep` different records in a category, so what it has far beyond that is
-// repeats. They're in different runs, and only a merge of all the runs is sure to remove them.
+// repeats. They're in different runs, and only a merge of all the runs is sure to remove them. That
+// writes every record again, so it also has to free most of the bytes.
 pub fn is_mostly_repeats(manifest: Manifest) -> Bool {
   var live = 0, needed = 0
   for name, _ in manifest.categories {
@@ -49,5 +50,21 @@ pub fn is_mostly_repeats(manifest: Manifest) -> Bool {
     needed += min(records, manifest.keep)
   }
 
-  live > 2 * needed
+  if live <= 2 * needed { return false }
+  live_bytes = manifest.runs.sum(run => run.live_bytes())
+  live_bytes > 2 * manifest.categories.keys().sum(name => needed_bytes(manifest, name))
+}
+
+// The manifest doesn't say which records are the repeats. So this takes `keep` records from the
+// sections with the largest ones, which keeps small repeats from making large records look spare.
+fn needed_bytes(manifest: Manifest, category: Str) -> Int {
+  amounts = manifest.runs.filter_map(run => run.sections.get(category)?.live)
+  var bytes = 0, room = manifest.keep
+  for amount in amounts.sorted_by(amount => -amount.bytes / amount.records) {
+    taken = min(amount.records, room)
+    bytes += amount.bytes.mul_div(taken, amount.records, :up) else panic("a section has records")
+    room -= taken
+  }
+
+  bytes
 }
