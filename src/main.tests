@@ -1185,3 +1185,24 @@ test "an output can't replace a list" with scenarios {
     }
   })
 }
+
+test "a combine of many stores makes a few file operations for each" with scenarios {
+  stores = List.filled_by(200, number => "in/{number}")
+  with_tool(() => {
+    _ = output_of("init one --keep 3")
+    _ = output_of("add one", lines_of("walk", by_priority))
+    for (name, contents) in files_in("one") {
+      for folder in stores { write_file("{folder}/{name}", contents) }
+    }
+
+    (result, overrun) = sim.pause_at_file_operation(
+      50 * stores.size,
+      1m,
+      () => run_command("combine all {stores.join(" ")}"),
+      _ => true,
+    )
+
+    expect result == CommandResult {} and overrun is none
+    expect output_of("export all -n 3") == output_of("export one -n 3")
+  })
+}
