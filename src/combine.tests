@@ -1,5 +1,6 @@
 import io
 import random
+import sim
 import system { FakeDisk }
 import ./engine { Engine }
 import ./lines { Line }
@@ -177,4 +178,31 @@ test "a record with the priority of a threshold is taken for the discarded one" 
     input: "a",
     ..,
   }
+}
+
+// Whether the new store stays as small as one input, or grows with each.
+type Growth = no_growth | more_records | more_categories
+
+// The bytes that a combine allocates stand in for its time, since they count each file operation
+// and each record that's read.
+fn work_to_combine(count: Size, growth: Growth) -> Int {
+  folders: List<Path> = List.filled_by(count, rig => "./{count}-{rig}")
+  for rig, folder in folders {
+    store.create(folder, seed: 0, keep: 10)
+    var engine = Engine(Store.open(folder))
+    for id in 10 * rig..10 * rig + 10 {
+      category = if growth is :more_categories { "walk {id}" } else { "walk" }
+      engine.offer(Line { category, id: "{id}", payload: "x".repeat(500) }, u64(id * 37 % 10_007))
+    }
+
+    engine.save()
+  }
+
+  keep = if growth is :more_records { 10 * count } else { 10 }
+  sim.bytes_allocated(() => create("./{count}", folders, Options { keep, runs_per_merge: 8 }))
+}
+
+test "a combine's work grows in step with its inputs, whatever they hold" {
+  growth = each(Growth.all)
+  expect work_to_combine(400, growth) < 16 * work_to_combine(50, growth)
 }
