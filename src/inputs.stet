@@ -51,9 +51,15 @@ pub fn Totals.progress_by_source(self) -> Map<Text, Progress> {
 pub fn check(target: Path, folders: Folders, drops_sources: Bool) -> Totals {
   claim never uses files except [files.read]
 
-  for at, folder in folders {
-    if folders[..at].first_where(earlier => io.is_same_file(earlier, folder)) is some(earlier) {
-      fail Mistake(folder, "it's already an input, as {earlier.display()}")
+  var names_by_identity = Map<(Int, Int), Text>()
+  for folder in folders {
+    if io.stat(folder) is some(stat) {
+      identity = (stat.device, stat.inode)
+      if names_by_identity.get(identity) is some(earlier) {
+        fail Mistake(folder, "it's already an input, as {earlier}")
+      }
+
+      names_by_identity[identity] = folder.display()
     }
 
     if io.is_within(target, folder) {
