@@ -59,7 +59,7 @@ The inputs need one seed. They're only read, so an `add` can go on meanwhile. NE
 - **A line that several inputs took is counted in each.** Its ID is in the sample only once, but `seen`
   and `rejected` are plain sums, since only a source's name can show that lines were shared.
 - After any failure, NEW is either complete or not a store, and then the same command can be run again.
-  While it runs, it can need twice the room of its sample.
+  While it runs, it can need two and a half times the room of its sample.
 
 ## How it works
 1. A record below its category's threshold waits in memory, and is then sealed into a sorted *run*
@@ -79,7 +79,8 @@ With a list, an export reads its records twice, so that a refusal comes before a
 records (2 GB) took 1.6 s with no list, 2.4 s with 1,000 IDs, and 5.4 s and 61 MB with a million.
 
 Combining fifty stores (5.8 GB) took 1 s with their own keep, and 31 s for a 3.7 GB sample, in 15 MB of
-memory. Fifty stores with 100,000 categories each took 570 MB.
+memory. Fifty stores with 100,000 categories each took 570 MB. 18,250 tiny stores took under 2 s, and
+5 s when each had a category of its own and all of their 2.7 million records were kept.
 
 ## How sure it is
 **Proved, provided that a run reads back as it was written**
@@ -137,7 +138,8 @@ end at the fields of a line. They don't say that a command finishes, or never pa
   files are synced and removed, and that a store with the wrong manifest is left alone.
 - The rest of `combine`: its mistakes, sources and `rejected`, that it saves what it gathered, changes no input,
   and leaves all of a store or none. Stores that are combined, added to and combined again are compared
-  with a model, and fifty with one store that took all their lines (test/combine.py).
+  with a model, and fifty with one store that took all their lines (test/combine.py). Its work grows about
+  in step with the number of inputs.
 - What a failed export leaves, and that its outputs don't overwrite each other, a list or the store
   (test/outputs.py).
 - That thresholds do tighten, that `compact` leaves no surplus, and that the files stay near the size of

@@ -1,5 +1,6 @@
 // Makes one store from several.
 import io
+import ./compaction
 import ./inputs { Folders, Mistake }
 import ./manifest { Manifest, SampleSize }
 import ./pool { Pool }
@@ -24,14 +25,18 @@ pub fn create(target: Path, folders: Folders, options: Options) {
   store.create_from_draft(target, seed, keep, (edit draft) => {
     var pool = Pool(keep)
     for folder in folders {
-      if pool.runs.size >= options.runs_per_merge { pool.merge_into(edit draft) }
+      if pool.runs.size >= options.runs_per_merge {
+        sizes = pool.runs.map(open_run => open_run.run.live_bytes())
+        pool.merge_into(edit draft, compaction.first_worth_merging(sizes))
+      }
+
       snapshot = inputs.open(folder)
       totals.add(folder, snapshot.manifest)
       pool.add(folder.display(), snapshot)
     }
 
     pool.approve()
-    if not pool.runs.is_empty() { pool.merge_into(edit draft) }
+    if not pool.runs.is_empty() { pool.merge_into(edit draft, first: 0) }
     Manifest {
       seed,
       keep,

@@ -147,6 +147,22 @@ test "combines match the model, however their inputs are grouped and added to" (
   }
 }
 
+// Inputs of uneven sizes get the larger runs left out of the merges along the way.
+test "a combine of many inputs matches the model" (seed: u64) {
+  var rng = random.new(seed), stores = List<Model>()
+  for rig in 0..12 {
+    var model = new_store("rig-{rig}", 5 + rng.below(60))
+    count = if rng.below(4) == 0 { 60 } else { rng.below(5) }
+    model.add(random_arrivals(edit rng, count), compacts: false)
+    stores.push(model)
+  }
+
+  _ = combined("whole", stores, Options {
+    keep: 1 + rng.below(40),
+    runs_per_merge: 1 + rng.below(6),
+  })
+}
+
 // The IDs from 10 to 19 share a priority, and so on.
 fn tied_arrivals(ids: [Int]) -> List<Arrival> {
   ids.map(id => Arrival { label: :walk, priority: u64(id / 10), id, payload: 0 })

@@ -68,3 +68,15 @@ fn needed_bytes(manifest: Manifest, category: Str) -> Int {
 
   bytes
 }
+
+// Where to begin a merge of the latest runs, given their sizes. A run that's over twice the size of
+// all the later ones is left out, or a combine would write all that it has again at every merge.
+pub fn first_worth_merging(sizes: [Int]) -> Size {
+  var later = sizes.sum()
+  for at, size in sizes {
+    later -= size
+    if size <= 2 * later { return at }
+  }
+
+  max(sizes.size - 1, 0)
+}

@@ -31,3 +31,12 @@ test "eight runs of about one size are merged, and a much larger one is left alo
   listed.push(run_of(8, 64, 64))
   expect chosen(listed) == [0, 1, 2, 3, 4, 5, 6, 8]
 }
+
+test first_worth_merging {
+  [10, 10, 10]      => 0
+  [40, 10, 10]      => 0
+  [41, 10, 10]      => 1
+  [900, 41, 10, 10] => 2
+  [10, 900, 10, 10] => 0
+  [900, 90, 9]      => 2
+}

@@ -74,7 +74,8 @@ fn obstacle_among(names: [Text]) -> Problem? {
   none
 }
 
-// Replaces the draft's run, if it has one, with the records that `fill` writes.
+// Replaces the draft's run, if it has one, with the records that `fill` writes. One that's open
+// can still be read afterwards.
 pub fn Draft.replace_run<E>(edit self, fill: fn(edit runs.Writer) fails E | io.Error) -> OpenRun {
   @store.add_run(fill)
   run = @store.manifest.runs.pop() else panic("a run was just added")

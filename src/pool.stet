@@ -140,8 +140,10 @@ pub fn Pool.approve(self) {
   }
 }
 
-// Replaces the pool's runs with one in the draft, which has only what a sample can need.
-pub fn Pool.merge_into(edit self, edit draft: Draft) {
+// Replaces the pool's runs from position `first` on with one in the draft, which has only what a
+// sample can need.
+pub fn Pool.merge_into(edit self, edit draft: Draft, first: Size) {
+  require first <= @runs.size
   claim every contents: Contents {
     every name: Text {
       if succeeds and contents.match_files() {
@@ -151,14 +153,26 @@ pub fn Pool.merge_into(edit self, edit draft: Draft) {
   }
 
   spec start = self
+  chosen = @runs.split_off(first)
+  spec others = runs.listing(@runs)
+  prove identical(runs.listing(start.runs), others + runs.listing(chosen))
   merged = draft.replace_run((edit writer) => {
-    write_lowest(edit writer, edit @categories, @runs, @keep)
+    write_lowest(edit writer, edit @categories, chosen, @keep)
   })
 
-  @runs = [merged]
+  spec run = merged.run
+  @runs.push(merged)
+  prove identical(runs.listing(@runs), others + [run])
   prove every contents: Contents {
     every name: Text {
-      @share(contents, name).held == contents.live(@runs[0].run, name)
+      start.share(contents, name).held
+        == contents.stored(others, name) + contents.stored(runs.listing(chosen), name)
+    }
+  }
+
+  prove every contents: Contents {
+    every name: Text {
+      @share(contents, name).held == contents.stored(others, name) + contents.live(run, name)
     }
   }
 
@@ -166,18 +180,18 @@ pub fn Pool.merge_into(edit self, edit draft: Draft) {
     every name: Text {
       if contents.match_files() {
         last runs.Writer.finish(writer) returned _
-          and @share(contents, name).held == writer.written(name)
+          and contents.live(run, name) == writer.written(name)
       }
     }
   }
 
   prove every contents: Contents {
     every name: Text {
-      if contents.match_files() and start.categories.has(name) {
+      if contents.match_files() {
         is_trim_of(
-          @share(contents, name).held,
+          contents.live(run, name),
           @share(contents, name).threshold,
-          start.share(contents, name).held,
+          contents.stored(runs.listing(chosen), name),
           start.share(contents, name).threshold,
           @keep,
         )
@@ -188,9 +202,17 @@ pub fn Pool.merge_into(edit self, edit draft: Draft) {
   prove every contents: Contents {
     every name: Text {
       if contents.match_files() {
-        is_merge_of(@share(contents, name), start.share(contents, name))
+        @share(contents, name).can_replace(start.share(contents, name))
       }
     }
+  } by {
+    merging_is_safe(
+      @share(contents, name),
+      start.share(contents, name),
+      contents.stored(others, name),
+      contents.stored(runs.listing(chosen), name),
+      contents.live(run, name),
+    )
   }
 }
 
@@ -207,7 +229,7 @@ fn write_lowest(
 
   claim every contents: Contents {
     every name: Text {
-      if succeeds and contents.match_files() and categories.has(name) {
+      if succeeds and contents.match_files() {
         is_trim_of(
           writer.written(name),
           categories.get(name)?.threshold,
@@ -219,14 +241,18 @@ fn write_lowest(
     }
   }
 
-  claim every name: Text {
-    if succeeds and not categories.has(name) { writer.written(name).is_empty() }
-  }
+  names = categories_in(open_runs)
+  for name in names {
+    invariant every other: Text {
+      if _rest.has(other) or not names.has(other) {
+        writer.written(other).is_empty()
+          and categories.get(other)?.threshold == (old categories).get(other)?.threshold
+      }
+    }
 
-  for name, edit category in categories {
     invariant every contents: Contents {
       every other: Text {
-        if contents.match_files() and categories.has(other) and not _rest.has(other) {
+        if contents.match_files() and names.has(other) and not _rest.has(other) {
           is_trim_of(
             writer.written(other),
             categories.get(other)?.threshold,
@@ -238,9 +264,25 @@ fn write_lowest(
       }
     }
 
+    edit category = categories.get(name) else panic("a run's categories have been seen")
     add_lowest(edit writer, edit category, open_runs, name, keep)
     writer.end_section(name)
   }
+}
+
+fn categories_in(open_runs: [OpenRun]) -> Set<Text> {
+  claim every contents: Contents {
+    every name: Text {
+      result.has(name) or contents.stored(runs.listing(open_runs), name).is_empty()
+    }
+  }
+
+  var names = Set<Text>()
+  for open_run in open_runs {
+    for name, _ in open_run.run.sections { names.add(name) }
+  }
+
+  names
 }
 
 // Adds the lowest `keep` records, and tightens the threshold to the next. A threshold can't part

@@ -86,3 +86,14 @@ for tenths in range(1, 11):
     assert answers("all") == expected
 
 assert input_files() == files
+
+# Fifty rigs with a store a day make 18,250 in a year. That takes about a second, and not minutes.
+run("init", "day", "--keep", 10)
+run("add", "day", input=b"".join(b"walk\t%d\tx\n" % id for id in range(100)))
+days = [f"days/{number}" for number in range(18_250)]
+for day in days:
+    shutil.copytree("day", day, copy_function=os.link)
+run("combine", "year", *days, preexec_fn=limited(resource.RLIMIT_CPU, 30))
+year = run("export", "year", "--size", 10)
+assert year.stdout == run("export", "day", "--size", 10).stdout and b"\t1825000\t" in year.stderr
+assert b"already an input, as days/0" in run("combine", "twice", *days, "days/1/../0", code=2).stderr

@@ -164,12 +164,27 @@ spec fn is_trim_of(
 ) -> Bool {
   opaque
 
-  every arrived: List<Record> {
-    if holds(held, arrived, was) {
-      holds(written, arrived, now)
-        and (now == was or (now is some(limit) and has_below(limit, keep, arrived)))
-    }
-  }
+  (every record in written { held.has(record) })
+    and (every record in held { covers(written, record) or is_surplus(record, now) })
+    and (now == was
+      or (now is some(limit)
+        and now == tighter(was, now)
+        and has_below(limit, keep, held)
+        and any record in held { record.priority == limit }))
+}
+
+proof fn nothing_needs_no_trim(
+  written: [Record],
+  now: Priority?,
+  held: [Record],
+  was: Priority?,
+  keep: Int,
+) {
+  about is_trim_of(written, now, held, was, keep)
+
+  require written.is_empty(), held.is_empty(), now == was
+
+  claim is_trim_of(written, now, held, was, keep)
 }
 
 proof fn stopping_is_safe(
@@ -204,20 +219,26 @@ spec fn Share.can_replace(self, earlier: Share) -> Bool {
   }
 }
 
-spec fn is_merge_of(now: Share, was: Share) -> Bool {
-  now.keep == was.keep
-    and now.seen == was.seen
-    and now.lowest_discard == was.lowest_discard
-    and (is_trim_of(now.held, now.threshold, was.held, was.threshold, was.keep)
-      or (was.seen == 0 and now.held.is_empty() and now.threshold is none))
-}
-
-proof fn merging_is_safe(now: Share, was: Share) {
-  about now.can_replace(was)
-
-  require is_merge_of(now, was)
+proof fn merging_is_safe(
+  now: Share,
+  was: Share,
+  others: [Record],
+  chosen: [Record],
+  written: [Record],
+) {
+  require now.keep == was.keep, now.seen == was.seen, now.lowest_discard == was.lowest_discard
+  require was.held == others + chosen, now.held == others + written
+  require is_trim_of(written, now.threshold, chosen, was.threshold, was.keep)
 
   claim now.can_replace(was)
+
+  prove every arrived: List<Record> {
+    if holds(was.held, arrived, was.threshold) {
+      holds(now.held, arrived, now.threshold)
+        and (now.threshold == was.threshold
+          or (now.threshold is some(limit) and has_below(limit, was.keep, arrived)))
+    }
+  }
 }
 
 // Whether the share holds a whole sample below all that its inputs discarded.
