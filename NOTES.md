@@ -1,10 +1,7 @@
 # Notes
 
 ## Open questions about the spec
-- **What if a list leaves too few of the records that a category has kept?** The ticket has each category
-  still get `--size`, but if the next-lowest were discarded, rule 3 wins and the export is refused. So at a
-  `--size` equal to `--keep`, one listed record is enough. A store forgets the IDs that it discards, so it
-  refuses even if they're all listed too. Answering could give a short sample for a whole one (rule 1).
+None.
 
 ## Rules that must always hold
 1. A category's sample is exactly its lowest-priority records, whatever order they came in and
@@ -47,6 +44,9 @@
 - If one of the requested categories is refused, or has never been seen, nothing is exported.
 - Listed records count towards `--keep`. Only a category's lowest `--keep` can take their places, even if
   higher ones are still on disk.
+- If a category has discarded records, and a list leaves fewer than `--size` of those that it keeps, the
+  export is refused (3). So at a `--size` equal to `--keep`, one listed record is enough. A store forgets
+  the IDs that it discards, so it refuses even if they're all listed too.
 - If `--exclude` is given more than once, the IDs of all its files are left out.
 - The list is read first, and held in memory. So it can be a pipe, and a mistake in it is reported ahead of a
   refusal or a damaged store.

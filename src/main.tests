@@ -963,7 +963,7 @@ test "a discarded record takes no listed one's place, even while it's on disk" w
   })
 }
 
-// The store can't tell that 6 is all that it discarded. See the open question in NOTES.md.
+// The store can't tell that 6 is all that it discarded.
 test "listing the discarded IDs too doesn't lift a refusal" with scenarios {
   with_tool(() => {
     fill_lab()
