@@ -91,6 +91,8 @@ fn find_cut(open_runs: [OpenRun], category: Str, keep: SampleSize) -> Cut {
     }
 
     prove are_reading(readers, listed, category)
+
+    // With the head put back, the readers are where they were.
     prove have_passed(readers, heads.items() + [head], live)
 
     // The heap gave up its lowest head.

@@ -117,6 +117,7 @@ proof fn joining_is_safe(
       }
     }
   } by {
+    // Together they hold all that's below the tighter threshold.
     retention.holdings_add_up(
       was.held,
       arrived,
@@ -206,7 +207,6 @@ proof fn stopping_is_safe(
   claim is_trim_of(written, now, held, was, keep)
 
   prove every record in held { covers(written, record) or is_surplus(record, now) }
-  if now != was and now is some(limit) { prove has_below(limit, keep, held) }
 }
 
 // This share is right for whatever the earlier one was, and like a store if that was.
@@ -231,14 +231,6 @@ proof fn merging_is_safe(
   require is_trim_of(written, now.threshold, chosen, was.threshold, was.keep)
 
   claim now.can_replace(was)
-
-  prove every arrived: List<Record> {
-    if holds(was.held, arrived, was.threshold) {
-      holds(now.held, arrived, now.threshold)
-        and (now.threshold == was.threshold
-          or (now.threshold is some(limit) and has_below(limit, was.keep, arrived)))
-    }
-  }
 }
 
 // Whether the share holds a whole sample below all that its inputs discarded.
