@@ -122,7 +122,7 @@ src/contents.stet states the proviso.
   been checked against what the inputs discarded, and its manifest has been saved.
 - `init`, `add`, `compact` and `combine` open one folder to write in, once, and change files only through
   it. So moving that folder or a link to it can't turn them on another store. Noticing that their store was
-  deleted or copied over is only tested.
+  deleted or copied over is only tested (src/main.tests, test/takeover.py).
 
 **Where the proofs stop.** Each proof is about one step, and they begin at a record with its priority and
 end at the fields of a line. They don't say that a command finishes, or never panics. So these are
