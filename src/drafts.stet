@@ -31,7 +31,7 @@ pub fn create_from_draft<E>(
   if obstacle_among(folder.list_names()) is some(problem) { fail problem }
 
   var draft = Draft {
-    store: Store { manifest: Manifest { seed, keep }, manifest_file: none, folder, lock },
+    store: Store { manifest: Manifest { seed, keep }, checksum: none, folder, lock },
   }
 
   {

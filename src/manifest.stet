@@ -96,10 +96,13 @@ pub fn Manifest.encode(self) -> List<u8> {
   concat([signature, body, crc.crc32c(0, body).le_bytes()])
 }
 
+// How much of the file's end is its checksum.
+pub const checksum_bytes = 4
+
 pub fn Manifest.decode(file: [u8]) -> Manifest? {
   rest = try file.strip_prefix(signature)
-  checksum = try rest.le32(rest.size - 4)
-  body = rest[..rest.size - 4]
+  checksum = try rest.le32(rest.size - checksum_bytes)
+  body = rest[..rest.size - checksum_bytes]
   if crc.crc32c(0, body) != checksum { return none }
   bytes.try_decode<Manifest>(body)
 }

@@ -7,7 +7,7 @@ import io
 import ./blocks { Damaged }
 import ./contents { Contents }
 import ./folders { Folder }
-import ./manifest { Manifest, SampleSize }
+import ./manifest { Manifest, SampleSize, checksum_bytes }
 import ./records { Record }
 import ./runs { OpenRun, Run }
 
@@ -76,15 +76,15 @@ pub fn Snapshot.into_runs(take self) -> List<OpenRun> { take @runs }
 // path, since another store may take its name.
 pub type Store {
   pub manifest: Manifest,
-  manifest_file: List<u8>?,  // as it was last read or saved, or none in a draft
+  checksum: List<u8>?,  // of the manifest that was last read or saved, or none in a draft
   folder: io.Folder,
   lock: io.Lock,
 }
 
 pub fn Store.open(path: Path) -> Store {
   (folder, lock) = open_and_lock(path)
-  (manifest, manifest_file) = read_manifest(:held(folder))
-  var opened = Store { manifest, manifest_file, folder, lock }
+  (manifest, checksum) = read_manifest(:held(folder))
+  var opened = Store { manifest, checksum, folder, lock }
 
   // If the manifest is stale or another store's, the runs that it doesn't list may be the sample.
   for open_run in opened.open_runs(opened.manifest.runs) { open_run.check_stamp() }
@@ -150,7 +150,7 @@ pub fn Store.commit(edit self) {
   }
 
   @check_not_replaced()
-  @manifest_file = save_manifest(@folder, @manifest)
+  @checksum = save_manifest(@folder, @manifest)
   @remove_runs(number => not @manifest.runs.any(run => run.number == number))
 }
 
@@ -175,7 +175,14 @@ fn Store.remove_temps(self) {
 
 // The lock keeps other commands out of the folder, but not `rm` or `cp`.
 fn Store.check_not_replaced(self) {
-  if Folder.held(@folder).read(manifest_name) != @manifest_file { fail Problem.replaced }
+  found: List<u8>? = {
+    file = @folder.open(manifest_name)
+    file.read_exact(max(file.size() - checksum_bytes, 0), checksum_bytes) else []
+  } catch io.Error { reason: :missing, .. } {
+    none
+  }
+
+  if found != @checksum { fail Problem.replaced }
 }
 
 // An `add` may never end, so a second writer is turned away instead of being left to wait.
@@ -193,7 +200,7 @@ fn open_and_lock(path: Path) -> (io.Folder, io.Lock) {
 
 pub fn load_manifest(folder: Path) -> Manifest { read_manifest(:at(folder)).0 }
 
-// Also returns the bytes of its file.
+// Also returns its checksum.
 fn read_manifest(folder: Folder) -> (Manifest, List<u8>) {
   damaged = Damaged { file: folder.name_of(manifest_name) }
   file = folder.read(manifest_name) else {
@@ -205,11 +212,12 @@ fn read_manifest(folder: Folder) -> (Manifest, List<u8>) {
     folder.read(manifest_name) else fail damaged
   }
 
-  (Manifest.decode(file) else fail damaged, file)
+  (Manifest.decode(file) else fail damaged, copy file.last_items(checksum_bytes))
 }
 
+// Returns its checksum.
 fn save_manifest(folder: io.Folder, manifest: Manifest) -> List<u8> {
   file = manifest.encode()
   folder.save(manifest_name, file)
-  file
+  copy file.last_items(checksum_bytes)
 }
