@@ -71,8 +71,8 @@ None.
 - A writer carries on in its store if the folder is moved, or a link to it is pointed elsewhere. If the store
   is deleted or another is copied over it, the writer stops with 2 when it next saves, and loses its unsaved
   lines. It notices a copy by its manifest, so one that's under way during a save can still be spoiled.
-- A writer follows no link inside a store's folder, and stops with 2 at one. A reader follows those that
-  stay inside it.
+- A run's file may be a link to another in the store's folder. A writer stops with 2 if that goes by way of
+  a second link or `..`.
 - Damage is found when its block is read. An export to standard output may have printed a correct
   start by then, so check the exit code. `--out` is written whole or not at all, and not in the store.
 - An export that's stopped by a signal leaves a hidden `.NAME.….saving~` beside its output, which can

@@ -1,15 +1,27 @@
 // Reads the files in a store's folder.
+import file_details
 import io
+import system
+import unix { FileInfo }
 
 // A writer goes by the folder that it holds open, whatever that's called by now. A reader goes by
-// path, which also follows links within the folder, and needs no right to list it.
+// path, which needs no right to list the folder.
 pub type Folder = at(Path) | held(read io.Folder)
 
 pub fn Folder.open(self, name: Str) -> io.File {
   match self {
     :at(path) => io.open("{path}/{name}")
-    :held(folder) => folder.open(name)
+    :held(folder) => folder.open(name) catch io.Error { reason: :link, .. } {
+      folder.open(target_of(folder, name))
+    }
   }
+}
+
+// An open folder follows no link by itself, but a run's file may have been moved within it.
+fn target_of(folder: io.Folder, link: Str) -> Text {
+  target = system.decode_file_name(file_details.link_target_in(folder, link))
+  :ok(top) = FileInfo.real_path_of(folder.handle) else fail folder.error(link, :link)
+  target.trim_prefix("{top}/").trim_prefix("./")
 }
 
 // Returns none if there's no such file.

@@ -831,6 +831,23 @@ test "a store can be read through links in its folder, or with no right to list 
   })
 }
 
+test "a store whose runs are reached by links in its folder can be written" with scenarios {
+  prefix = each(0..3)
+  with_tool(() => {
+    fill_store()
+    sample = run_command("export s -n 3")
+    meddle(() => {
+      io.make_folders("s/far")
+      io.rename("s/run-1.bodies", "s/far/bodies")
+      targets: List<Path> = ["far/bodies", "./far/bodies", "/here/s/far/bodies"]
+      file_details.make_symlink(targets[prefix], "s/run-1.bodies")
+    })
+
+    expect run_command("compact s") == CommandResult {}
+    expect run_command("export s -n 3") == sample
+  })
+}
+
 test "an input may be read-only, or in the middle of an add" with scenarios {
   with_tool(() => {
     fill_rigs()
