@@ -26,6 +26,60 @@ fn meddle(change: fn() fails io.Error) {
   main_host().run_function(() => change() catch e { panic("{e}") })
 }
 
+fn files_in(folder: Str) -> List<(Text, List<u8>)> {
+  main_host().run_function(() => {
+    io.list_names("./{folder}").map(name => (name, io.read("./{folder}/{name}"))) catch e {
+      panic("{e}")
+    }
+  })
+}
+
+// With seed 0, the IDs 1 to 6 have their priorities in this order.
+const by_priority: List<Text> = ["6", "3", "1", "4", "2", "5"]
+
+fn ids_below(end: Size) -> List<Text> { List.filled_by(end, id => "{id}") }
+
+fn lines_of(category: Str, ids: [Text]) -> Text {
+  ids.map(id => "{category}\t{id}\tdata {id}\n").join("")
+}
+
+// Makes the store s, in which "walk" has had more records than are kept and "sit" hasn't.
+fn fill_store() {
+  _ = output_of("init s --keep 3")
+  _ = output_of("add s", lines_of("walk", ["1", "2", "3", "4"]) + lines_of("sit", ["1"]))
+  _ = output_of("add s", lines_of("walk", ["3", "4", "5", "6"]))
+}
+
+// In the store that `fill_store` makes, this batch tightens a threshold and causes a rewrite.
+fn more_lines() -> Text { lines_of("sit", ids_below(12)) }
+
+// Makes a store that keeps 16 records, and has had the IDs 0 to 15. The repeat causes a ranking, so
+// that none is due when the next record comes.
+fn fill_to_keep(folder: Str) {
+  _ = output_of("init {folder} --keep 16")
+  _ = output_of("add {folder}", lines_of("walk", ids_below(16)))
+  _ = output_of("add {folder}", lines_of("walk", ["0"]))
+}
+
+// Gives that store a 17th ID. It has then discarded a record, which is still on disk.
+fn add_unranked_record(folder: Str) {
+  _ = output_of("add {folder}", lines_of("walk", ["16"]))
+  expect output_of("stats {folder}").ends_with("walk\t18\t18\tnone\n")
+}
+
+// The first version wrote this store, with --keep 3 and --seed 7. Never make it again: it shows
+// that a change to the checksums or the layout hasn't locked anyone out of their sample.
+const first_store = embed "golden/store/"
+
+fn write_first_store(folder: Str) {
+  for (name, contents) in first_store { write_file("{folder}/{name}", contents) }
+}
+
+// The lines that it took, from the source "log".
+fn first_store_log() -> Text {
+  lines_of("walk", ["1", "2", "3", "4"]) + lines_of("sit", ["1"])
+}
+
 test "a new store remembers its settings" with scenarios {
   with_tool(() => {
     expect run_command("init s --keep 3 --seed 18446744073709551615") == CommandResult {}
@@ -100,20 +154,6 @@ test "add removes the runs that a crash left, and no other file" with scenarios 
     expect read_file("s/run-1.bodies") != "left" and read_file("s/run-9.summary") is none
     expect read_file("s/run-9.txt") == "left"
   })
-}
-
-// With seed 0, the IDs 1 to 6 have their priorities in this order.
-const by_priority: List<Text> = ["6", "3", "1", "4", "2", "5"]
-
-fn lines_of(category: Str, ids: [Text]) -> Text {
-  ids.map(id => "{category}\t{id}\tdata {id}\n").join("")
-}
-
-// Makes the store s, in which "walk" has had more records than are kept and "sit" hasn't.
-fn fill_store() {
-  _ = output_of("init s --keep 3")
-  _ = output_of("add s", lines_of("walk", ["1", "2", "3", "4"]) + lines_of("sit", ["1"]))
-  _ = output_of("add s", lines_of("walk", ["3", "4", "5", "6"]))
 }
 
 test "export prints each category's lowest priorities, and the counts" with scenarios {
@@ -244,14 +284,10 @@ test "once there's a threshold, a record above it is counted and not stored" wit
 
 test "a refusal doesn't wait for the threshold to tighten" with scenarios {
   with_tool(() => {
-    ids = List.filled_by(17, id => "{id}")
-    _ = output_of("init s --keep 16")
-    _ = output_of("add s", lines_of("walk", ids[..16]))
-    _ = output_of("add s", lines_of("walk", ids[..1]))
+    fill_to_keep("s")
     expect output_of("export s -n 17").lines().size == 16
 
-    _ = output_of("add s", lines_of("walk", ids[16..]))
-    expect output_of("stats s").ends_with("walk\t18\t18\tnone\n")
+    add_unranked_record("s")
     expect run_command("export s -n 17").exit_code == 3
   })
 }
@@ -374,9 +410,6 @@ test "a different or shorter input isn't taken for a known source" with scenario
 
 const reads: List<Text> = ["export s -n 3 --counts /dev/stdout"]
 
-// In the store that `fill_store` makes, this batch tightens a threshold and causes a rewrite.
-fn more_lines() -> Text { lines_of("sit", List.filled_by(12, id => "{id}")) }
-
 test "whatever fails, a command happens completely or not at all" with scenarios {
   command = each("add s in --source in", "compact s")
   with_tool(() => {
@@ -490,17 +523,12 @@ test "an add that meets a damaged summary leaves the store as it was" with scena
   })
 }
 
-// The first version wrote this store, with --keep 3 and --seed 7. Never make it again: it shows
-// that a change to the checksums or the layout hasn't locked anyone out of their sample.
-const first_store = embed "golden/store/"
-
 test "a store from the first version can be read, resumed and compacted" with scenarios {
-  log = lines_of("walk", ["1", "2", "3", "4"]) + lines_of("sit", ["1"])
   with_tool(() => {
-    for (name, contents) in first_store { write_file("s/{name}", contents) }
+    write_first_store("s")
     expect output_of("export s -n 3") == lines_of("sit", ["1"]) + lines_of("walk", ["1", "3", "2"])
 
-    _ = output_of("add s --source log", log + lines_of("walk", ["5", "6"]))
+    _ = output_of("add s --source log", first_store_log() + lines_of("walk", ["5", "6"]))
     _ = output_of("compact s")
     expect run_command("export s -n 3") == CommandResult {
       stdout: lines_of("sit", ["1"]) + lines_of("walk", ["1", "5", "3"]),
@@ -538,14 +566,6 @@ test "a manifest whose runs are gone doesn't cost the store the runs that it has
     expect run_command(command).exit_code == 4
     write_file("s/manifest", latest)
     expect run_command("export s -n 3") == sample
-  })
-}
-
-fn files_in(folder: Str) -> List<(Text, List<u8>)> {
-  main_host().run_function(() => {
-    io.list_names("./{folder}").map(name => (name, io.read("./{folder}/{name}"))) catch e {
-      panic("{e}")
-    }
   })
 }
 
@@ -618,11 +638,8 @@ test "empty stores combine into an empty store" with scenarios {
 }
 
 test "a store from the first version can be combined, and its source resumed" with scenarios {
-  log = lines_of("walk", ["1", "2", "3", "4"]) + lines_of("sit", ["1"])
   with_tool(() => {
-    for folder in ["s", "t"] {
-      for (name, contents) in first_store { write_file("{folder}/{name}", contents) }
-    }
+    for folder in ["s", "t"] { write_first_store(folder) }
 
     expect run_command("combine both s t")
       == failure(2, "t: s also has the source log (see --drop-sources)")
@@ -630,7 +647,7 @@ test "a store from the first version can be combined, and its source resumed" wi
     expect not output_of("stats both").contains("source")
 
     _ = output_of("combine all both s")
-    _ = output_of("add all --source log", log + lines_of("walk", ["5", "6"]))
+    _ = output_of("add all --source log", first_store_log() + lines_of("walk", ["5", "6"]))
     expect run_command("export all -n 3") == CommandResult {
       stdout: lines_of("sit", ["1"]) + lines_of("walk", ["1", "5", "3"]),
       stderr: "category\tseen\tsampled\nsit\t3\t1\nwalk\t14\t3\n",
@@ -702,16 +719,12 @@ test "one input can be shrunk, or enlarged if it has discarded nothing" with sce
 
 test "a record is discarded even if it's still on disk, or another input kept it" with scenarios {
   is_compacted = each(false, true)
-  ids = List.filled_by(17, id => "{id}")
   with_tool(() => {
-    _ = output_of("init a --keep 16")
-
-    // The repeat causes a ranking, so that none is due when the last record comes.
-    for part in [ids[..16], ids[..1], ids[16..]] { _ = output_of("add a", lines_of("walk", part)) }
-    expect output_of("stats a").ends_with("walk\t18\t18\tnone\n")
+    fill_to_keep("a")
+    add_unranked_record("a")
     if is_compacted { _ = output_of("compact a") }
     _ = output_of("init b --keep 17")
-    _ = output_of("add b", lines_of("walk", ids))
+    _ = output_of("add b", lines_of("walk", ids_below(17)))
 
     expect run_command("combine all b a --keep 17")
       == failure(3, "refused: a has discarded one of the lowest 17 in walk")
@@ -869,7 +882,8 @@ test "an input may be read-only, or in the middle of an add" with scenarios {
   })
 }
 
-// With seed 7, walk's lowest five IDs are 11, 1, 5, 9 and 3, so it has discarded 6.
+// Makes the store lab, and bad.txt, which lists the ID 1. With seed 7, walk's lowest five IDs are
+// 11, 1, 5, 9 and 3, so it has discarded 6.
 fn fill_lab() {
   _ = output_of("init lab --keep 5 --seed 7")
   _ = output_of(
@@ -963,13 +977,9 @@ test "a list that's empty, or has no ID that arrived, changes no answer" with sc
 
 test "a discarded record takes no listed one's place, even while it's on disk" with scenarios {
   is_compacted = each(false, true)
-  ids = List.filled_by(17, id => "{id}")
   with_tool(() => {
-    _ = output_of("init s --keep 16")
-
-    // The repeat causes a ranking, so that none is due when the last record comes.
-    for part in [ids[..16], ids[..1], ids[16..]] { _ = output_of("add s", lines_of("walk", part)) }
-    expect output_of("stats s").ends_with("walk\t18\t18\tnone\n")
+    fill_to_keep("s")
+    add_unranked_record("s")
     if is_compacted { _ = output_of("compact s") }
 
     write_file("list", by_priority[0])
@@ -1154,17 +1164,6 @@ test "an add leaves alone a store that's copied over its own" with scenarios {
   })
 }
 
-// The files and the records of the ticket about lists that were lost or didn't match.
-fn fill_lists() {
-  _ = output_of("init lab --keep 5 --seed 7")
-  _ = output_of(
-    "add lab",
-    ["3", "5", "1", "6", "11", "9"].map(id => "walk\t{id}\tw{id}\n").join(""),
-  )
-  write_file("bad.txt", "11\n")
-  write_file("sheet.txt", "\u{feff}1\r\n")
-}
-
 test "a list in UTF-16, with no line feeds or joined from two sheets is a mistake" with scenarios {
   outputs = each("", " -o out --counts counts")
   (file, contents, reason) = each(
@@ -1178,7 +1177,8 @@ test "a list in UTF-16, with no line feeds or joined from two sheets is a mistak
   )
 
   with_tool(() => {
-    fill_lists()
+    fill_lab()
+    write_file("sheet.txt", "\u{feff}11\r\n")
     write_file(file, contents)
     expect run_command("export lab --size 2 --exclude sheet.txt --exclude {file}{outputs}")
       == failure(2, "{file}: {reason}")
@@ -1188,7 +1188,8 @@ test "a list in UTF-16, with no line feeds or joined from two sheets is a mistak
 
 test "an output can't replace a list" with scenarios {
   with_tool(() => {
-    fill_lists()
+    fill_lab()
+    write_file("sheet.txt", "\u{feff}11\r\n")
     export = "export lab --size 2 --exclude sheet.txt --exclude bad.txt"
     expect run_command("{export} --out ./bad.txt --counts counts")
       == failure(2, "bad.txt: an output would overwrite this list")
@@ -1197,8 +1198,8 @@ test "an output can't replace a list" with scenarios {
 
     expect read_file("out") is none and read_file("counts") is none
     expect run_command(export) == CommandResult {
-      stdout: "walk\t5\tw5\nwalk\t9\tw9\n",
-      stderr: "category\tseen\tsampled\nwalk\t6\t2\n",
+      stdout: "fall\t2\tf2\nfall\t4\tf4\nwalk\t5\tw5\nwalk\t9\tw9\n",
+      stderr: "category\tseen\tsampled\nfall\t3\t2\nsit\t1\t0\nwalk\t7\t2\n",
     }
   })
 }
