@@ -1,4 +1,5 @@
-// These tests run the real main on a simulated machine.
+// The tests in end_to_end/ run the real main on a simulated machine, with a file for each subject.
+// This file has the helpers and the stores that several of them use.
 import file_details
 import io
 import sim
@@ -8,25 +9,25 @@ import server/scenarios {
   run_command, start_command, wait, write_file,
 }
 
-fn with_tool(scene: fn()) { scenarios.run(main, autostart: false, scene) }
+pub fn with_tool(scene: fn()) { scenarios.run(main, autostart: false, scene) }
 
 // Runs a command that has to succeed, and returns what it prints.
-fn output_of(arguments: Str, input: Str = "") -> Text {
+pub fn output_of(arguments: Str, input: Str = "") -> Text {
   result = run_command(arguments, input: input)
   expect result.exit_code == 0
   result.stdout
 }
 
-fn failure(exit_code: Int, message: Str) -> CommandResult {
+pub fn failure(exit_code: Int, message: Str) -> CommandResult {
   CommandResult { exit_code, stderr: "sampler: {message}\n" }
 }
 
 // Does to the machine's files what another program might.
-fn meddle(change: fn() fails io.Error) {
+pub fn meddle(change: fn() fails io.Error) {
   main_host().run_function(() => change() catch e { panic("{e}") })
 }
 
-fn files_in(folder: Str) -> List<(Text, List<u8>)> {
+pub fn files_in(folder: Str) -> List<(Text, List<u8>)> {
   main_host().run_function(() => {
     io.list_names("./{folder}").map(name => (name, io.read("./{folder}/{name}"))) catch e {
       panic("{e}")
@@ -35,34 +36,34 @@ fn files_in(folder: Str) -> List<(Text, List<u8>)> {
 }
 
 // With seed 0, the IDs 1 to 6 have their priorities in this order.
-const by_priority: List<Text> = ["6", "3", "1", "4", "2", "5"]
+pub const by_priority: List<Text> = ["6", "3", "1", "4", "2", "5"]
 
-fn ids_below(end: Size) -> List<Text> { List.filled_by(end, id => "{id}") }
+pub fn ids_below(end: Size) -> List<Text> { List.filled_by(end, id => "{id}") }
 
-fn lines_of(category: Str, ids: [Text]) -> Text {
+pub fn lines_of(category: Str, ids: [Text]) -> Text {
   ids.map(id => "{category}\t{id}\tdata {id}\n").join("")
 }
 
 // Makes the store s, in which "walk" has had more records than are kept and "sit" hasn't.
-fn fill_store() {
+pub fn fill_store() {
   _ = output_of("init s --keep 3")
   _ = output_of("add s", lines_of("walk", ["1", "2", "3", "4"]) + lines_of("sit", ["1"]))
   _ = output_of("add s", lines_of("walk", ["3", "4", "5", "6"]))
 }
 
 // In the store that `fill_store` makes, this batch tightens a threshold and causes a rewrite.
-fn more_lines() -> Text { lines_of("sit", ids_below(12)) }
+pub fn more_lines() -> Text { lines_of("sit", ids_below(12)) }
 
 // Makes a store that keeps 16 records, and has had the IDs 0 to 15. The repeat causes a ranking, so
 // that none is due when the next record comes.
-fn fill_to_keep(folder: Str) {
+pub fn fill_to_keep(folder: Str) {
   _ = output_of("init {folder} --keep 16")
   _ = output_of("add {folder}", lines_of("walk", ids_below(16)))
   _ = output_of("add {folder}", lines_of("walk", ["0"]))
 }
 
 // Gives that store a 17th ID. It has then discarded a record, which is still on disk.
-fn add_unranked_record(folder: Str) {
+pub fn add_unranked_record(folder: Str) {
   _ = output_of("add {folder}", lines_of("walk", ["16"]))
   expect output_of("stats {folder}").ends_with("walk\t18\t18\tnone\n")
 }
@@ -71,12 +72,12 @@ fn add_unranked_record(folder: Str) {
 // that a change to the checksums or the layout hasn't locked anyone out of their sample.
 const first_store = embed "golden/store/"
 
-fn write_first_store(folder: Str) {
+pub fn write_first_store(folder: Str) {
   for (name, contents) in first_store { write_file("{folder}/{name}", contents) }
 }
 
 // The lines that it took, from the source "log".
-fn first_store_log() -> Text {
+pub fn first_store_log() -> Text {
   lines_of("walk", ["1", "2", "3", "4"]) + lines_of("sit", ["1"])
 }
 
@@ -882,146 +883,6 @@ test "an input may be read-only, or in the middle of an add" with scenarios {
   })
 }
 
-// Makes the store lab, and bad.txt, which lists the ID 1. With seed 7, walk's lowest five IDs are
-// 11, 1, 5, 9 and 3, so it has discarded 6.
-fn fill_lab() {
-  _ = output_of("init lab --keep 5 --seed 7")
-  _ = output_of(
-    "add lab",
-    "walk\t3\tw3\nwalk\t5\tw5\nfall\t4\tf4\nwalk\t1\tw1\nsit\t1\ts1\nwalk\t6\tw6\n"
-      + "fall\t1\tf1\nwalk\t11\tw11\nwalk\t9\tw9\nfall\t2\tf2\nwalk\t1\tz1\n",
-  )
-
-  write_file("bad.txt", "1\n")
-}
-
-test "the next-lowest records replace the listed ones, for that export alone" with scenarios {
-  with_tool(() => {
-    fill_lab()
-    files = files_in("lab")
-    expect run_command("export lab --size 2 --exclude bad.txt") == CommandResult {
-      stdout: "fall\t2\tf2\nfall\t4\tf4\nwalk\t11\tw11\nwalk\t5\tw5\n",
-      stderr: "category\tseen\tsampled\nfall\t3\t2\nsit\t1\t0\nwalk\t7\t2\n",
-    }
-
-    write_file("sheet.txt", "\u{feff}11\r\n\r\n99\r\n99\r\n05\r\n2")
-    expect run_command("export lab --size 2 --exclude sheet.txt") == CommandResult {
-      stdout: "fall\t1\tf1\nfall\t4\tf4\nsit\t1\ts1\nwalk\t1\tz1\nwalk\t5\tw5\n",
-      stderr: "category\tseen\tsampled\nfall\t3\t2\nsit\t1\t1\nwalk\t7\t2\n",
-    }
-
-    expect files_in("lab") == files
-    expect run_command("export lab --size 2") == CommandResult {
-      stdout: "fall\t1\tf1\nfall\t2\tf2\nsit\t1\ts1\nwalk\t11\tw11\nwalk\t1\tz1\n",
-      stderr: "category\tseen\tsampled\nfall\t3\t2\nsit\t1\t1\nwalk\t7\t2\n",
-    }
-  })
-}
-
-test "a category that has had too few others gives them all, to any output" with scenarios {
-  command = "export lab --size 3 --category fall --exclude bad.txt"
-  sample = "fall\t2\tf2\nfall\t4\tf4\n"
-  counts = "category\tseen\tsampled\nfall\t3\t2\nsit\t1\t0\nwalk\t7\t0\n"
-  with_tool(() => {
-    fill_lab()
-    expect run_command(command) == CommandResult { stdout: sample, stderr: counts }
-    expect run_command("{command} --out out --counts counts") == CommandResult {}
-    expect read_file("out") == sample and read_file("counts") == counts
-
-    _ = output_of("export lab -n 9 -c sit --exclude bad.txt -o out")
-    expect read_file("out") == ""
-  })
-}
-
-test "a list that needs a discarded record is refused before any output" with scenarios {
-  outputs = each("", " -o out --counts counts")
-  with_tool(() => {
-    fill_lab()
-    expect output_of("export lab -n 4 -c walk --exclude bad.txt")
-      == "walk\t11\tw11\nwalk\t5\tw5\nwalk\t9\tw9\nwalk\t3\tw3\n"
-    expect run_command("export lab -n 5 --exclude bad.txt{outputs}")
-      == failure(3, "refused: walk has discarded all but its lowest 5")
-    expect read_file("out") is none and read_file("counts") is none
-  })
-}
-
-test "a list that has a tab or can't be read is named, ahead of a refusal" with scenarios {
-  (size, outputs) = (each(2, 6), each("", " -o out --counts counts"))
-  (file, reason) = each(
-    ("tabs.txt", "line 2: an ID can't have a tab"),
-    ("missing.txt", "no such file or folder"),
-    ("papers", "it's a folder"),
-  )
-
-  with_tool(() => {
-    fill_lab()
-    write_file("tabs.txt", "11\nwalk\t5\n")
-    write_file("papers/draft", "text")
-    expect run_command("export lab --size {size} --exclude {file}{outputs}")
-      == failure(2, "{file}: {reason}")
-    expect read_file("out") is none and read_file("counts") is none
-  })
-}
-
-test "a list that's empty, or has no ID that arrived, changes no answer" with scenarios {
-  list = each("", "\u{feff}\r\n", "99\n01\n1 \nwalk\nw1\n98\n")
-  with_tool(() => {
-    fill_lab()
-    write_file("list", list)
-    for size in 1..=6 {
-      expect run_command("export lab -n {size} --exclude list")
-        == run_command("export lab -n {size}")
-    }
-  })
-}
-
-test "a discarded record takes no listed one's place, even while it's on disk" with scenarios {
-  is_compacted = each(false, true)
-  with_tool(() => {
-    fill_to_keep("s")
-    add_unranked_record("s")
-    if is_compacted { _ = output_of("compact s") }
-
-    write_file("list", by_priority[0])
-    expect output_of("export s -n 15 --exclude list")
-      == output_of("export s -n 16").replace(lines_of("walk", by_priority[..1]), "")
-    expect run_command("export s -n 16 --exclude list")
-      == failure(3, "refused: walk has discarded all but its lowest 16")
-  })
-}
-
-// The store can't tell that 6 is all that it discarded.
-test "listing the discarded IDs too doesn't lift a refusal" with scenarios {
-  with_tool(() => {
-    fill_lab()
-    write_file("list", "1\n6\n")
-    expect run_command("export lab -n 5 --exclude list").exit_code == 3
-  })
-}
-
-test "whatever fails, an export goes by all of its list or saves no sample" with scenarios {
-  out = each("out", "list")
-  list = "11\n" + "never arrived\n".repeat(6000) + "1\n"  // This takes several reads.
-  with_tool(() => {
-    fill_lab()
-    for file in ["out", "list"] { write_file(file, list) }
-    result = simulate(() => run_command("export lab -n 2 -c walk --exclude list -o {out}"))
-    expect read_file("list") == list
-    if result.exit_code == 0 or read_file(out) != list {
-      expect read_file(out) == "walk\t5\tw5\nwalk\t9\tw9\n"
-    }
-  })
-}
-
-test "a second list adds to the first" with scenarios {
-  with_tool(() => {
-    fill_lab()
-    write_file("more.txt", "\u{feff}11")
-    expect output_of("export lab -n 2 -c walk --exclude bad.txt --exclude more.txt")
-      == "walk\t5\tw5\nwalk\t9\tw9\n"
-  })
-}
-
 test "an add leaves alone a store that takes its folder's name" with scenarios {
   with_tool(() => {
     _ = output_of("init lab --keep 3")
@@ -1161,46 +1022,6 @@ test "an add leaves alone a store that's copied over its own" with scenarios {
     adding.type_text(input)
     adding.close_input()
     expect adding.wait_for_exit(1s) == 2 and files_in("s") == files
-  })
-}
-
-test "a list in UTF-16, with no line feeds or joined from two sheets is a mistake" with scenarios {
-  outputs = each("", " -o out --counts counts")
-  (file, contents, reason) = each(
-    (
-      "wide.txt",
-      "1\u{0}1\u{0}\r\u{0}\n\u{0}1\u{0}\r\u{0}\n\u{0}",
-      "line 1: an ID can't have a NUL byte",
-    ),
-    ("mac.txt", "11\r1\r", "line 1: an ID can't have a carriage return"),
-    ("joined.txt", "\u{feff}11\r\n\u{feff}1\r\n", "line 2: an ID can't have a byte-order mark"),
-  )
-
-  with_tool(() => {
-    fill_lab()
-    write_file("sheet.txt", "\u{feff}11\r\n")
-    write_file(file, contents)
-    expect run_command("export lab --size 2 --exclude sheet.txt --exclude {file}{outputs}")
-      == failure(2, "{file}: {reason}")
-    expect read_file("out") is none and read_file("counts") is none
-  })
-}
-
-test "an output can't replace a list" with scenarios {
-  with_tool(() => {
-    fill_lab()
-    write_file("sheet.txt", "\u{feff}11\r\n")
-    export = "export lab --size 2 --exclude sheet.txt --exclude bad.txt"
-    expect run_command("{export} --out ./bad.txt --counts counts")
-      == failure(2, "bad.txt: an output would overwrite this list")
-    expect run_command("{export} --out out --counts sheet.txt")
-      == failure(2, "sheet.txt: an output would overwrite this list")
-
-    expect read_file("out") is none and read_file("counts") is none
-    expect run_command(export) == CommandResult {
-      stdout: "fall\t2\tf2\nfall\t4\tf4\nwalk\t5\tw5\nwalk\t9\tw9\n",
-      stderr: "category\tseen\tsampled\nfall\t3\t2\nsit\t1\t0\nwalk\t7\t2\n",
-    }
   })
 }
 
