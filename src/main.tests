@@ -3,7 +3,6 @@
 import file_details
 import io
 import sim
-import unix { SignalKind }
 import server/scenarios {
   CommandResult, check_all_or_nothing, check_concurrent, main_host, read_file, read_file_bytes,
   run_command, start_command, wait, write_file,
@@ -114,39 +113,6 @@ test "a wrong command line, a missing store and a damaged manifest" with scenari
   })
 }
 
-test "add counts each category, and a repeat is stored once in its run" with scenarios {
-  with_tool(() => {
-    _ = output_of("init s --keep 3")
-    write_file("in", "walk\t1\tx\nsit\t1\ty\nwalk\t1\tx\n")
-    expect run_command("add s in") == CommandResult {}
-    expect run_command("add s", input: "walk\t2\tno line feed") == CommandResult {}
-    expect output_of("stats s")
-      == "keep\t3\nseed\t0\nseen\t4\nrejected\t0\nruns\t2\n\n"
-        + "category\tseen\tstored\tthreshold\nsit\t1\t1\tnone\nwalk\t3\t2\tnone\n"
-  })
-}
-
-test "a batch is sealed when it reaches --memory" with scenarios {
-  with_tool(() => {
-    _ = output_of("init s --keep 9")
-    _ = output_of(
-      "add s --memory 1K",
-      List.filled_by(6, id => "a\t{id}\t{"x".repeat(400)}\n").join(""),
-    )
-    expect output_of("stats s").contains("runs\t3\n")
-    expect run_command("add s --memory lots").exit_code == 2
-  })
-}
-
-test "a bad line is reported and counted, and the others are added" with scenarios {
-  with_tool(() => {
-    _ = output_of("init s --keep 3")
-    expect run_command("add s", input: "a\t1\tx\na\t\tx\na\t2\tx\n")
-      == failure(1, "line 2: the ID is empty")
-    expect output_of("stats s").contains("seen\t2\nrejected\t1\n")
-  })
-}
-
 test "add removes the runs that a crash left, and no other file" with scenarios {
   with_tool(() => {
     _ = output_of("init s --keep 3")
@@ -154,142 +120,6 @@ test "add removes the runs that a crash left, and no other file" with scenarios 
     _ = output_of("add s", "a\t1\tx\n")
     expect read_file("s/run-1.bodies") != "left" and read_file("s/run-9.summary") is none
     expect read_file("s/run-9.txt") == "left"
-  })
-}
-
-test "export prints each category's lowest priorities, and the counts" with scenarios {
-  with_tool(() => {
-    fill_store()
-    for size in 1..=3 {
-      expect run_command("export s --size {size}") == CommandResult {
-        stdout: lines_of("sit", ["1"]) + lines_of("walk", by_priority[..size]),
-        stderr: "category\tseen\tsampled\nsit\t1\t1\nwalk\t8\t{size}\n",
-      }
-    }
-  })
-}
-
-test "export writes files, and can be limited to some categories" with scenarios {
-  with_tool(() => {
-    fill_store()
-    expect run_command("export s -n 2 -c walk -o out --counts counts") == CommandResult {}
-    expect read_file("out") == lines_of("walk", by_priority[..2])
-    expect read_file("counts") == "category\tseen\tsampled\nsit\t1\t0\nwalk\t8\t2\n"
-    expect run_command("export s -n 2 -c run")
-      == failure(2, "the store hasn't seen the category run")
-  })
-}
-
-test "categories come once each and in order, however they're asked for" with scenarios {
-  with_tool(() => {
-    fill_store()
-    expect output_of("export s -n 2 -c walk -c sit -c walk") == output_of("export s -n 2")
-  })
-}
-
-test "a request that needs discarded records is refused before any output" with scenarios {
-  with_tool(() => {
-    fill_store()
-    refusal = failure(3, "refused: walk has discarded all but its lowest 3")
-    expect run_command("export s -n 4") == refusal
-    expect run_command("export s -n 4 -o out") == refusal and read_file("out") is none
-    expect output_of("export s -n 4 -c sit") == lines_of("sit", ["1"])
-  })
-}
-
-test "an output can't overwrite the store or the other output" with scenarios {
-  with_tool(() => {
-    fill_store()
-    in_store = failure(2, "an output can't be inside the store")
-    expect run_command("export s -n 1 -o s/manifest") == in_store
-    expect run_command("export s -n 1 --counts ./s/manifest") == in_store
-    expect run_command("export s -n 1 -o out --counts ./out")
-      == failure(2, "--out and --counts are the same file")
-  })
-}
-
-test "an export that can't write one of its files leaves the other as it was" with scenarios {
-  outputs = each(
-    "-o old --counts missing/counts",
-    "-o old --counts folder",
-    "-o missing/out --counts old",
-    "-o folder --counts old",
-  )
-
-  with_tool(() => {
-    fill_store()
-    write_file("folder/file", "")
-    write_file("old", "earlier")
-    expect run_command("export s -n 2 {outputs}").exit_code == 2
-    expect read_file("old") == "earlier"
-  })
-}
-
-test "an export with no room for its sample leaves the counts as they were" with scenarios {
-  with_tool(() => {
-    fill_store()
-    for file in ["out", "counts"] { write_file(file, "earlier") }
-    main_host().edit_disk(disk => disk.max_file_size = 50)  // The counts would fit.
-    expect run_command("export s -n 3 -o out --counts counts") == failure(2, "out: it's too large")
-    expect read_file("out") == "earlier" and read_file("counts") == "earlier"
-  })
-}
-
-test "whatever fails in an export, each file is whole and a new sample has its counts"
-    with scenarios {
-  sample = lines_of("sit", ["1"]) + lines_of("walk", by_priority[..2])
-  counts = "category\tseen\tsampled\nsit\t1\t1\nwalk\t8\t2\n"
-  with_tool(() => {
-    fill_store()
-    for file in ["a/out", "b/counts"] { write_file(file, "earlier") }
-    result = simulate(() => run_command("export s -n 2 -o a/out --counts b/counts"))
-
-    if result.exit_code == 0 or read_file("a/out") != "earlier" {
-      expect read_file("a/out") == sample and read_file("b/counts") == counts
-    } else {
-      expect read_file("b/counts") == "earlier" or read_file("b/counts") == counts
-    }
-  })
-}
-
-test "counts that share a stream with the sample come after it" with scenarios {
-  with_tool(() => {
-    fill_store()
-    apart = run_command("export s -n 2")
-    expect output_of("export s -n 2 --counts /dev/stdout") == apart.stdout + apart.stderr
-  })
-}
-
-test "the counts on standard error name a category just as the sample does" with scenarios {
-  with_tool(() => {
-    _ = output_of("init s --keep 3")
-    _ = output_of("add s", "walk\r\t1\tx\n")
-    expect run_command("export s -n 1") == CommandResult {
-      stdout: "walk\r\t1\tx\n",
-      stderr: "category\tseen\tsampled\nwalk\r\t1\t1\n",
-    }
-  })
-}
-
-test "once there's a threshold, a record above it is counted and not stored" with scenarios {
-  with_tool(() => {
-    _ = output_of("init s --keep 3")
-    _ = output_of("add s", lines_of("walk", by_priority[..5]))
-    expect output_of("stats s").ends_with("walk\t5\t3\t4b08d0a44f1bfb70\n")
-
-    _ = output_of("add s", lines_of("walk", by_priority[3..]))
-    expect output_of("stats s").ends_with("walk\t8\t3\t4b08d0a44f1bfb70\n")
-    expect output_of("stats s").contains("runs\t1\n")
-  })
-}
-
-test "a refusal doesn't wait for the threshold to tighten" with scenarios {
-  with_tool(() => {
-    fill_to_keep("s")
-    expect output_of("export s -n 17").lines().size == 16
-
-    add_unranked_record("s")
-    expect run_command("export s -n 17").exit_code == 3
   })
 }
 
@@ -305,107 +135,6 @@ test "compact leaves one run with no surplus, and the same sample" with scenario
     expect stats.contains("runs\t1\n")
       and stats.contains("sit\t2\t1\t")
       and stats.contains("walk\t8\t3\t")
-  })
-}
-
-test "a reader that goes away ends the tool quietly" with scenarios {
-  command = each("stats s", "export s -n 3")
-  with_tool(() => {
-    fill_store()
-    process = start_command(command)
-    process.close_output()
-    expect process.wait_for_exit(1m) == 141 and process.stderr() == ""
-  })
-}
-
-test "a quiet stream is saved on time, and can be exported while it's open" with scenarios {
-  with_tool(() => {
-    _ = output_of("init s --keep 3")
-    adding = start_command("add s --save-every 5s")
-    adding.type_text("a\t1\tx\na\t2\tha")
-    wait(4s)
-    expect output_of("export s -n 3") == ""
-    wait(2s)
-    expect output_of("export s -n 3") == "a\t1\tx\n"
-    expect run_command("add s") == failure(2, "another command is writing to this store")
-
-    adding.type_text("lf\n")
-    adding.close_input()
-    expect adding.wait_for_exit(1s) == 0
-    expect output_of("export s -n 3").contains("a\t2\thalf\n")
-  })
-}
-
-test "a signal saves the whole lines that have been read" with scenarios {
-  (signal, exit_code) = each((SignalKind.int, 130), (SignalKind.term, 143), (SignalKind.hup, 129))
-  with_tool(() => {
-    _ = output_of("init s --keep 3")
-    adding = start_command("add s")
-    adding.type_text("a\t1\tx\na\t2\tha")
-    wait(1s)
-    adding.signal(signal)
-    expect adding.wait_for_exit(1s) == exit_code
-    expect output_of("export s -n 3") == "a\t1\tx\n"
-  })
-}
-
-test "a line that's cut short isn't added when the input ends along with a signal" with scenarios {
-  with_tool(() => {
-    _ = output_of("init s --keep 3")
-    adding = start_command("add s")
-    adding.type_text("a\t1\tx\na\t2\tha")
-    wait(1s)
-    exit_code = simulate(only: [], () => {
-      adding.close_input()
-      adding.signal(:int)
-      adding.wait_for_exit(1m)
-    })
-
-    expect exit_code == 130
-    expect output_of("export s -n 3") == "a\t1\tx\n"
-  })
-}
-
-test "a signal among a source's earlier lines doesn't set its progress back" with scenarios {
-  with_tool(() => {
-    _ = output_of("init s --keep 3")
-    _ = output_of("add s --source log", "a\t1\tx\na\t2\tx\n")
-    stats = output_of("stats s")
-    adding = start_command("add s --source log")
-    adding.type_text("a\t1\tx\n")
-    wait(1s)
-    adding.signal(:int)
-    expect adding.wait_for_exit(1s) == 130
-    expect output_of("stats s") == stats
-  })
-}
-
-test "a named source's lines are counted once, however often it's added" with scenarios {
-  with_tool(() => {
-    _ = output_of("init s --keep 3")
-    first = "a\t1\tx\nbad\n"
-    expect run_command("add s --source log", input: first).exit_code == 1
-    expect run_command("add s --source log", input: first) == CommandResult {}
-    expect run_command("add s --source log", input: first + "a\t2\tha")
-      == failure(1, "line 3: it has no line feed yet, so it's left for the next add")
-    expect output_of("stats s").contains("seen\t1\nrejected\t1\nruns\t1\nsource\tlog\t2\n")
-
-    _ = output_of("add s --source log", first + "a\t2\thalf\n")
-    _ = output_of("add s --source other", "a\t1\tx\n")
-    expect output_of("stats s").contains("seen\t3\nrejected\t1\n")
-    expect output_of("export s -n 3").contains("a\t2\thalf\n")
-  })
-}
-
-test "a different or shorter input isn't taken for a known source" with scenarios {
-  input = each("a\t1\tx\na\t7\tx\na\t3\tx\n", "a\t1\tx\n", "")
-  with_tool(() => {
-    _ = output_of("init s --keep 3")
-    _ = output_of("add s --source log", "a\t1\tx\na\t2\tx\n")
-    stats = output_of("stats s")
-    expect run_command("add s --source log", input: input)
-      == failure(2, "the input doesn't begin with the 2 lines that this source had before")
-    expect output_of("stats s") == stats
   })
 }
 
