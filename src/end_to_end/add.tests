@@ -138,3 +138,34 @@ test "a signal among a source's earlier lines doesn't set its progress back" wit
     expect output_of("stats s") == stats
   })
 }
+
+test "a log with a byte-order mark, a bad line, a repeat and a cut end gives an exact sample"
+    with scenarios {
+  later_lines = "walk\t11\tw11\nwalk\t\tno id\nfall\t4\t0.5\t0.7\r\nwalk\t5\tw5\nfall\t2\t\n"
+    + "walk\t1\tw1\nwalk\t11\tz11\nfall\t1\tcut"
+  with_tool(() => {
+    write_file("log.tsv", "\u{feff}walk\t3\tw3\n{later_lines}")
+    write_file("other.tsv", "\u{feff}walk\t3\tx3\n{later_lines}\n")
+    expect run_command("init lab --keep 2 --seed 7") == CommandResult {}
+    expect run_command("add lab log.tsv --source rig") == CommandResult {
+      exit_code: 1,
+      stderr: "sampler: line 3: the ID is empty\n"
+        + "sampler: line 9: it has no line feed yet, so it's left for the next add\n",
+    }
+
+    expect run_command("add lab other.tsv --source rig")
+      == failure(2, "the input doesn't begin with the 8 lines that this source had before")
+    expect run_command("init lab --keep 3 --seed 7")
+      == failure(2, "there's a store here already, with other settings")
+    expect run_command("compact lab") == CommandResult {}
+    expect output_of("stats lab")
+      == "keep\t2\nseed\t7\nseen\t7\nrejected\t1\nruns\t1\nsource\trig\t8\n\n"
+        + "category\tseen\tstored\tthreshold\nfall\t2\t2\tnone\nwalk\t5\t2\t3617dd5c2c0bc400\n"
+    expect run_command("export lab --size 3")
+      == failure(3, "refused: walk has discarded all but its lowest 2")
+    expect run_command("export lab --size 3 --category fall") == CommandResult {
+      stdout: "fall\t2\t\nfall\t4\t0.5\t0.7\r\n",
+      stderr: "category\tseen\tsampled\nfall\t2\t2\nwalk\t5\t0\n",
+    }
+  })
+}
