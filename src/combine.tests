@@ -3,15 +3,11 @@ import random
 import sim
 import system { FakeDisk }
 import ./engine { Engine }
+import ./harness { Arrival, Label, exported, id_text, offer_all }
 import ./lines { Line }
-import ./records { Priority }
-import ./samples
 import ./store { Snapshot, Store }
 
 with Fs, Disk, FileInfo, FileControl = FakeDisk.new()
-
-type Label = walk | sit
-data Arrival { label: Label, priority: Priority, id: Int, payload: Int }
 
 // The model of a store remembers every arrival, and sorts them all for each request.
 data Model { name: Text, keep: SampleSize, arrivals: List<Arrival> = [] }
@@ -40,25 +36,10 @@ fn new_store(name: Str, keep: SampleSize) -> Model {
 // Gives these to both the model and its store.
 fn Model.add(edit self, arrivals: [Arrival], compacts: Bool) {
   var engine = Engine(Store.open(@folder()))
-  for arrival in arrivals {
-    (id, payload) = (arrival.id.zero_pad(3), "{arrival.payload}")
-    engine.offer(Line { category: arrival.label.name, id, payload }, arrival.priority)
-  }
-
+  offer_all(edit engine, arrivals)
   if compacts { engine.compact() }
   engine.save()
   @arrivals.extend(arrivals)
-}
-
-// Returns none if the request is refused.
-fn exported(snapshot: Snapshot, label: Label, size: SampleSize) -> Text? {
-  sample = samples.approve(snapshot, [label.name], size, Set()) catch samples.NeedsDiscarded(_) {
-    return none
-  }
-
-  var text = ""
-  _ = sample.write(piece => text.add(piece.utf8_lossy()))
-  text
 }
 
 fn Model.expect_answers(self) {
@@ -67,7 +48,7 @@ fn Model.expect_answers(self) {
     seen = @arrivals.count(arrival => arrival.label == label)
     expect (snapshot.manifest.categories.get(label.name)?.seen else 0) == seen
     if seen == 0 { continue }
-    all = @ranked(label).map(arrival => "{label}\t{arrival.id.zero_pad(3)}\t{arrival.payload}\n")
+    all = @ranked(label).map(arrival => "{label}\t{id_text(arrival.id)}\t{arrival.payload}\n")
     expect exported(snapshot, label, @keep) == all.first_items(@keep).join("")
     expect exported(snapshot, label, @keep + 1)
       == if all.size > @keep { none } else { all.join("") }
@@ -81,7 +62,8 @@ fn files_in(folders: [Text]) -> List<(Text, List<u8>)> {
   })
 }
 
-// Combines the stores, and holds the outcome to the ticket's words. Returns none if it's refused.
+// Combines the stores, or returns none if that's refused. It has to be refused just when an input
+// falls short, to change no other store, and otherwise to give the model's answers.
 fn combined(name: Str, parts: [Model], options: Options) -> Model? {
   whole = Model {
     name,

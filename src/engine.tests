@@ -1,10 +1,10 @@
 import io
 import random
 import system { FakeDisk }
+import ./harness { Arrival, Label, exported, id_text, offer_all }
 import ./lines { Line }
 import ./manifest { SampleSize }
 import ./records { Priority }
-import ./samples
 import ./store { Snapshot, Store }
 
 with Fs, Disk, FileInfo, FileControl = FakeDisk.new()
@@ -14,32 +14,22 @@ fn new_engine(keep: SampleSize) -> Engine {
   Engine(Store.open("s"))
 }
 
-// Returns none if the request is refused.
-fn exported(category: Str, size: SampleSize, listed: [Id]) -> Text? {
-  excluded = Set.of(listed.map(id => "{id}".into_bytes()))
-  snapshot = Snapshot.open("s")
-  sample = samples.approve(snapshot, [category], size, excluded) catch samples.NeedsDiscarded(_) {
-    return none
-  }
-
-  var text = ""
-  _ = sample.write(piece => text.add(piece.utf8_lossy()))
-  text
-}
-
 // There are few IDs and payloads, so records often repeat. Every fourth ID shares its priority with
 // the next, which real priorities do too seldom for a test to see.
-type Label = walk | sit
 type Id = Int where 10 <= it < 40
 type Payload = Int where 0 <= it < 3
 type Keep = Int where 1 <= it <= 18
-data Arrival { label: Label, id: Id, payload: Payload }
-type Step = offer(List<Arrival>) | offer_and_save(List<Arrival>) | compact
+data Draw { label: Label, id: Id, payload: Payload }
+type Step = offer(List<Draw>) | offer_and_save(List<Draw>) | compact
 
-fn weak_priority(id: Id) -> Priority { u64((id - Int(id % 4 == 1)) * 37 % 101) }
+fn weak_priority(id: Int) -> Priority { u64((id - Int(id % 4 == 1)) * 37 % 101) }
+
+fn Draw.arrival(self) -> Arrival {
+  Arrival { label: @label, priority: weak_priority(@id), id: @id, payload: @payload }
+}
 
 // The model remembers every arrival, and sorts them all for each request.
-fn model_sample(arrivals: [Arrival], label: Label, keep: Keep, size: Int, listed: [Id]) -> Text? {
+fn model_sample(arrivals: [Arrival], label: Label, keep: Keep, size: Int, listed: [Int]) -> Text? {
   own = arrivals.filter(arrival => arrival.label == label)
   ids = Set.of(own.map(arrival => arrival.id)).keys().sorted_by(id => (weak_priority(id), id))
   if size > ids.first_items(keep).count(id => not listed.has(id)) and ids.size > keep {
@@ -51,31 +41,25 @@ fn model_sample(arrivals: [Arrival], label: Label, keep: Keep, size: Int, listed
     .first_items(size)
     .map(id => {
       payloads = own.filter(arrival => arrival.id == id).map(arrival => arrival.payload)
-      "{label}\t{id}\t{payloads.max() else panic("the ID arrived")}\n"
+      "{label}\t{id_text(id)}\t{payloads.max() else panic("the ID arrived")}\n"
     })
     .join("")
 }
 
-fn expect_model(arrivals: [Arrival], keep: Keep, listed: [Id]) {
-  manifest = store.load_manifest("s")
+fn expect_model(arrivals: [Arrival], keep: Keep, listed: [Int]) {
+  snapshot = Snapshot.open("s")
   for label in Label.all {
     seen = arrivals.count(arrival => arrival.label == label)
-    expect (manifest.categories.get(label.name)?.seen else 0) == seen
+    expect (snapshot.manifest.categories.get(label.name)?.seen else 0) == seen
     if seen == 0 { continue }
     for size in [1, keep, keep + 1, 100] {
-      expect exported(label.name, size, []) == model_sample(arrivals, label, keep, size, [])
+      expect exported(snapshot, label, size, []) == model_sample(arrivals, label, keep, size, [])
     }
 
     for size in 1..=keep + 1 {
-      expect exported(label.name, size, listed) == model_sample(arrivals, label, keep, size, listed)
+      expect exported(snapshot, label, size, listed)
+        == model_sample(arrivals, label, keep, size, listed)
     }
-  }
-}
-
-fn Engine.offer_all(edit self, arrivals: [Arrival]) {
-  for arrival in arrivals {
-    (id, payload) = ("{arrival.id}", "{arrival.payload}")
-    @offer(Line { category: arrival.label.name, id, payload }, weak_priority(arrival.id))
   }
 }
 
@@ -86,8 +70,9 @@ test "every sample, refusal and count matches a model, whatever the history" (
 ) {
   var engine = new_engine(keep), offered = List<Arrival>()
   for step in steps {
-    if step is :offer(arrivals) | :offer_and_save(arrivals) {
-      engine.offer_all(arrivals)
+    if step is :offer(draws) | :offer_and_save(draws) {
+      arrivals = draws.map(draw => draw.arrival())
+      offer_all(edit engine, arrivals)
       offered.extend(arrivals)
     }
 
@@ -106,14 +91,10 @@ test "a long history of small saves matches the model" (keep: Keep, seed: u64) {
   var engine = new_engine(keep), offered = List<Arrival>(), rng = random.new(seed)
   for _ in 0..8 {
     for _ in 0..10 {
-      arrival = Arrival {
-        label: Label.all[rng.below(2)],
-        id: 10 + rng.below(30),
-        payload: rng.below(3),
-      }
+      draw = Draw { label: Label.all[rng.below(2)], id: 10 + rng.below(30), payload: rng.below(3) }
 
-      engine.offer_all([arrival])
-      offered.push(arrival)
+      offer_all(edit engine, [draw.arrival()])
+      offered.push(draw.arrival())
       engine.save()
     }
 
