@@ -7,15 +7,10 @@ import shutil
 import subprocess
 import time
 
-PROGRAM = os.environ["PROGRAM"]
+from harness import PROGRAM, run
+
 RIGS = [f"rigs/{number}" for number in range(50)]
 LINES, RIG_KEEP, KEEP = 6000, 3000, 50_000
-
-
-def run(*arguments, code=0, **options):
-    result = subprocess.run([PROGRAM, *map(str, arguments)], capture_output=True, **options)
-    assert result.returncode == code, (arguments, result.returncode, result.stderr)
-    return result
 
 
 def limited(kind, most):

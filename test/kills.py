@@ -4,12 +4,12 @@
 Every export has to be exactly the sample of the lines that its counts say were seen. The reference
 here shares no code with the program.
 """
-import os
 import random
 import signal
 import subprocess
 
-PROGRAM = os.environ["PROGRAM"]
+from harness import PROGRAM, run
+
 SEED, KEEP, LINES, KILLS = 2027, 300, 40_000, 12
 MASK = (1 << 64) - 1
 
@@ -64,8 +64,7 @@ def expected_export(arrivals):
 
 def check_export():
     """Returns how many lines the store has seen."""
-    export = subprocess.run([PROGRAM, "export", "store", "--size", str(KEEP)], capture_output=True)
-    assert export.returncode == 0, export.stderr
+    export = run("export", "store", "--size", KEEP)
     seen = sum(int(row.split(b"\t")[1]) for row in export.stderr.splitlines()[1:])
     assert (export.stdout, export.stderr) == expected_export(stream[:seen]), f"wrong at {seen}"
     return seen
@@ -81,7 +80,7 @@ def start_add(line_count):
     return adding
 
 
-subprocess.run([PROGRAM, "init", "store", "--keep", str(KEEP), "--seed", str(SEED)], check=True)
+run("init", "store", "--keep", KEEP, "--seed", SEED)
 seen = 0
 for turn in range(1, KILLS + 1):
     adding = start_add(LINES * turn // KILLS)

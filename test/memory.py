@@ -9,7 +9,8 @@ import shutil
 import subprocess
 import sys
 
-PROGRAM = os.environ["PROGRAM"]
+from harness import PROGRAM
+
 MB = 1 << 20
 MAXRSS_UNIT = 1 if sys.platform == "darwin" else 1024
 

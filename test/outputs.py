@@ -2,12 +2,11 @@
 """Sends the exports of the built program, $PROGRAM, to places that a simulated machine lacks."""
 import os
 import subprocess
-import tempfile
 from itertools import permutations, product
 from pathlib import Path
 
-PROGRAM = os.environ["PROGRAM"]
-TOP = os.getcwd()
+from harness import enter_new_folder, run
+
 SAMPLE = "walk\t1\t" + "x" * 5000 + "\n"
 COUNTS = "category\tseen\tsampled\nwalk\t1\t1\n"
 EARLIER = "earlier\n"
@@ -16,9 +15,9 @@ EARLIER = "earlier\n"
 def export(words, first=":"):
     """Exports a new store in a new folder, where the files a and b exist. `words` go to a shell,
     after the command `first`."""
-    os.chdir(tempfile.mkdtemp(dir=TOP))
-    subprocess.run([PROGRAM, "init", "store", "--keep", "1"], check=True)
-    subprocess.run([PROGRAM, "add", "store"], input=SAMPLE, text=True, check=True)
+    enter_new_folder()
+    run("init", "store", "--keep", 1)
+    run("add", "store", input=SAMPLE, text=True)
     for name in "a", "b":
         Path(name).write_text(EARLIER)
     for name in "a", "b", "new":

@@ -4,15 +4,9 @@ import os
 import pathlib
 import shutil
 import subprocess
-import tempfile
 import time
 
-PROGRAM = os.environ["PROGRAM"]
-TOP = os.getcwd()
-
-
-def run(*arguments, **options):
-    return subprocess.run([PROGRAM, *arguments], check=True, capture_output=True, **options).stdout
+from harness import PROGRAM, enter_new_folder, run
 
 
 def files_in(folder):
@@ -20,9 +14,9 @@ def files_in(folder):
 
 
 for takeover in "moved", "relinked", "deleted":
-    os.chdir(tempfile.mkdtemp(dir=TOP))
+    enter_new_folder()
     for store in "old", "new":
-        run("init", store, "--keep", "9")
+        run("init", store, "--keep", 9)
     run("add", "new", input=b"fall\t1\tx\n")
     files = files_in("new")
     give_name = os.symlink if takeover == "relinked" else os.rename
@@ -31,7 +25,7 @@ for takeover in "moved", "relinked", "deleted":
     with subprocess.Popen([PROGRAM, "add", "lab", "--save-every", "0s"],
                           stdin=subprocess.PIPE, stderr=subprocess.PIPE, bufsize=0) as adding:
         adding.stdin.write(b"walk\t1\tx\n")
-        while b"walk" not in run("stats", "lab"):
+        while b"walk" not in run("stats", "lab").stdout:
             assert adding.poll() is None
             time.sleep(0.01)
 
@@ -49,4 +43,4 @@ for takeover in "moved", "relinked", "deleted":
         assert adding.returncode == 2 and b"was removed or replaced" in errors, errors
     else:
         assert adding.returncode == 0, errors
-        assert run("export", "old", "--size", "9") == b"walk\t1\tx\nwalk\t2\tx\n"
+        assert run("export", "old", "--size", 9).stdout == b"walk\t1\tx\nwalk\t2\tx\n"

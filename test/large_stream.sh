@@ -1,6 +1,6 @@
 #!/bin/sh
 # Runs three million records through the built program, $PROGRAM, into a sample that's many times
-# --memory. It runs in an empty folder.
+# --memory, and checks that its exports are repeatable, nested and fair. It runs in an empty folder.
 set -eu
 
 count=3000000

@@ -1,0 +1,18 @@
+"""What the scripts share. Each of them starts in an empty folder, with the built program in $PROGRAM."""
+import os
+import subprocess
+import tempfile
+
+PROGRAM = os.environ["PROGRAM"]
+TOP = os.getcwd()
+
+
+def run(*arguments, code=0, **options):
+    """Runs the program, which has to exit with `code`. The `options` are those of subprocess.run."""
+    result = subprocess.run([PROGRAM, *map(str, arguments)], capture_output=True, **options)
+    assert result.returncode == code, (arguments, result.returncode, result.stderr)
+    return result
+
+
+def enter_new_folder():
+    os.chdir(tempfile.mkdtemp(dir=TOP))
