@@ -1,5 +1,6 @@
 """What the scripts share. Each of them starts in an empty folder, with the built program in $PROGRAM."""
 import os
+import resource
 import subprocess
 import tempfile
 
@@ -14,5 +15,15 @@ def run(*arguments, code=0, **options):
     return result
 
 
+def limited(kind, most):
+    """A `preexec_fn` that limits one of the program's resources."""
+    return lambda: resource.setrlimit(kind, (most, most))
+
+
 def enter_new_folder():
     os.chdir(tempfile.mkdtemp(dir=TOP))
+
+
+def check(function):
+    """Marks a function as a check, and runs it at once. A failure's traceback then has its name."""
+    function()
