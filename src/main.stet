@@ -101,7 +101,7 @@ table Exit  | code: u8 {
   damaged   | 4
 }
 
-fn add(folder: Path, file: Path?, options: Add) -> Exit {
+fn add(store_path: Path, file: Path?, options: Add) -> Exit {
   feed_options = feed.Options {
     batch_bytes: (options.memory else default_memory).bytes,
     save_every: options.save_every,
@@ -109,7 +109,7 @@ fn add(folder: Path, file: Path?, options: Add) -> Exit {
   }
 
   outcome = sockets.receive_signals([:int, :term, :hup], signals => {
-    feed.add_all(Engine(Store.open(folder)), io.reader_or_stdin(file), feed_options, signals)
+    feed.add_all(Engine(Store.open(store_path)), io.reader_or_stdin(file), feed_options, signals)
   })
 
   // Shells expect a program to end by the signal that it received.
@@ -117,7 +117,7 @@ fn add(folder: Path, file: Path?, options: Add) -> Exit {
   if outcome.skipped_a_line { :bad_lines } else { :done }
 }
 
-fn export(folder: Path, options: Export) {
+fn export(store_path: Path, options: Export) {
   // A refused request writes nothing.
   claim before io.save_or_print(_, _) { samples.approve returned _ }
   claim before save_by_writer(_, _, _) { samples.approve returned _ }
@@ -144,11 +144,11 @@ fn export(folder: Path, options: Export) {
   out = options.out?.path()
   counts = options.counts?.path()
   lists = options.exclude.map(file => file.path())
-  outputs.check(folder, out, counts)
+  outputs.check(store_path, out, counts)
   outputs.check_lists(lists, out, counts)
 
   excluded = exclusions.load(lists)
-  snapshot = Snapshot.open(folder)
+  snapshot = Snapshot.open(store_path)
   sample = samples.approve(snapshot, options.category, options.size, excluded)
 
   // A saved sample only takes its name when the closure returns, so it's never there without its
@@ -174,13 +174,13 @@ fn write_counts(counts: Path?, table_text: Str) {
   }
 }
 
-fn compact(folder: Path) {
-  var engine = Engine(Store.open(folder))
+fn compact(store_path: Path) {
+  var engine = Engine(Store.open(store_path))
   engine.compact()
 }
 
-fn print_stats(folder: Path) {
-  text = reports.stats(store.load_manifest(folder))
+fn print_stats(store_path: Path) {
+  text = reports.stats(store.load_manifest(store_path))
   io.with_stdout(add_bytes => add_bytes(text))
 }
 
@@ -205,16 +205,16 @@ fn run(command: Command) -> Exit {
   ]
 
   match command {
-    :init(folder, options) => store.create(folder.path(), options.seed, options.keep)
-    :add(folder, file, options) => return add(folder.path(), file?.path(), options)
-    :export(folder, options) => export(folder.path(), options)
-    :compact(folder) => compact(folder.path())
+    :init(operand, options) => store.create(operand.path(), options.seed, options.keep)
+    :add(operand, file, options) => return add(operand.path(), file?.path(), options)
+    :export(operand, options) => export(operand.path(), options)
+    :compact(operand) => compact(operand.path())
     :combine(target, stores, options) => combine.create(
       target.path(),
-      stores.map(folder => folder.path()),
+      stores.map(input => input.path()),
       combine.Options { keep: options.keep, drops_sources: options.drop_sources },
     )
-    :stats(folder) => print_stats(folder.path())
+    :stats(operand) => print_stats(operand.path())
   }
 
   :done

@@ -2,6 +2,7 @@
 // changes what a store holds, so the counts and the runs always agree.
 import bytes { Bytes }
 import crc
+import io
 import ./categories { Category }
 import ./contents { Contents }
 import ./records { Priority, Record }
@@ -89,6 +90,7 @@ pub spec fn Manifest.threshold(self, category: Str) -> Priority? {
 }
 
 const signature = "sampler store 1\n"
+const checksum_bytes = 4
 
 // The file is the signature, the manifest and then a checksum of the manifest.
 pub fn Manifest.encode(self) -> List<u8> {
@@ -96,13 +98,20 @@ pub fn Manifest.encode(self) -> List<u8> {
   concat([signature, body, crc.crc32c(0, body).le_bytes()])
 }
 
-// How much of the file's end is its checksum.
-pub const checksum_bytes = 4
-
 pub fn Manifest.decode(file: [u8]) -> Manifest? {
   rest = try file.strip_prefix(signature)
   checksum = try rest.le32(rest.size - checksum_bytes)
   body = rest[..rest.size - checksum_bytes]
   if crc.crc32c(0, body) != checksum { return none }
   bytes.try_decode<Manifest>(body)
+}
+
+// The end of a manifest's file. It tells that file from another, with no need to hold all of it.
+pub type Checksum { bytes: List<u8> }
+
+pub fn Checksum.new(file: [u8]) -> Checksum { Checksum { bytes: file.last_items(checksum_bytes) } }
+
+// Reads only the end of the file, which may be large.
+pub fn Checksum.read(file: io.File) -> Checksum {
+  Checksum(file.read_exact(max(file.size() - checksum_bytes, 0), checksum_bytes) else [])
 }

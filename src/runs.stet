@@ -6,7 +6,7 @@ import io
 import leb128
 import ./blocks { Damaged, Extent }
 import ./contents { Contents }
-import ./folders { Folder }
+import ./locations { Location }
 import ./records { Priority, Record }
 
 // What a summary says of one record.
@@ -159,23 +159,23 @@ pub type OpenRun {
   bodies_salt: u32,
 }
 
-pub fn OpenRun.open(folder: Folder, seed: u64, run: Run) -> OpenRun {
+pub fn OpenRun.open(location: Location, seed: u64, run: Run) -> OpenRun {
   summary = summary_name(run.number)
   bodies = bodies_name(run.number)
   OpenRun {
     run,
-    summary: open_listed(folder, summary),
+    summary: open_listed(location, summary),
     summary_salt: salt(seed, run, summary),
-    bodies: open_listed(folder, bodies),
+    bodies: open_listed(location, bodies),
     bodies_salt: salt(seed, run, bodies),
   }
 }
 
 pub spec fn listing(open_runs: [OpenRun]) -> [Run] { open_runs.map(open_run => open_run.run) }
 
-fn open_listed(folder: Folder, name: Str) -> io.File {
-  folder.open(name) catch io.Error { reason: :missing, .. } {
-    fail Damaged { file: folder.name_of(name) }
+fn open_listed(location: Location, name: Str) -> io.File {
+  location.open(name) catch io.Error { reason: :missing, .. } {
+    fail Damaged { file: location.name_of(name) }
   }
 }
 

@@ -6,8 +6,8 @@ import file_trees
 import io
 import ./blocks { Damaged }
 import ./contents { Contents }
-import ./folders { Folder }
-import ./manifest { Manifest, SampleSize, checksum_bytes }
+import ./locations { Location }
+import ./manifest { Checksum, Manifest, SampleSize }
 import ./records { Record }
 import ./runs { OpenRun, Run }
 
@@ -27,7 +27,7 @@ const manifest_name = "manifest"
 pub fn create(path: Path, seed: u64, keep: SampleSize) {
   // It saves the manifest that was there, or else one that's right for a stream with no records.
   claim before save_manifest(_, saved) {
-    (any read_manifest(_) returned found { identical(saved, found.0) })
+    (any read_manifest(_) returned found { identical(saved, found.manifest) })
       or every contents: Contents {
         every category: Text { saved.retains(contents, category, []) }
       }
@@ -35,7 +35,7 @@ pub fn create(path: Path, seed: u64, keep: SampleSize) {
 
   io.make_folders(path)
   (folder, _lock) = open_and_lock(path)
-  manifest = read_manifest(:held(folder)).0 catch Problem(_) {
+  manifest = read_manifest(:held(folder)).manifest catch Problem(_) {
     names = folder.list_names()
     if names.any(name => not file_trees.is_unfinished(name)) { fail Problem.not_empty }
     Manifest { seed, keep }
@@ -53,14 +53,14 @@ pub spec fn Snapshot.stored(self, contents: Contents, category: Str) -> [Record]
   contents.stored(@manifest.runs, category)
 }
 
-pub fn Snapshot.open(folder: Path) -> Snapshot {
-  var manifest = load_manifest(folder)
+pub fn Snapshot.open(path: Path) -> Snapshot {
+  var manifest = load_manifest(path)
   loop {
     open_runs = manifest.runs.map(
-      run => OpenRun.open(:at(folder), manifest.seed, run)
+      run => OpenRun.open(:at(path), manifest.seed, run)
     ) catch Damaged(missing) {
       // A writer may have replaced that run since the manifest was read.
-      latest = load_manifest(folder)
+      latest = load_manifest(path)
       if latest == manifest { fail missing }
       manifest = latest
       continue
@@ -76,14 +76,14 @@ pub fn Snapshot.into_runs(take self) -> List<OpenRun> { take @runs }
 // path, since another store may take its name.
 pub type Store {
   pub manifest: Manifest,
-  checksum: List<u8>?,  // of the manifest that was last read or saved, or none in a draft
+  checksum: Checksum?,  // of the manifest that was last read or saved, or none in a draft
   folder: io.Folder,
   lock: io.Lock,
 }
 
 pub fn Store.open(path: Path) -> Store {
   (folder, lock) = open_and_lock(path)
-  (manifest, checksum) = read_manifest(:held(folder))
+  SavedManifest { manifest, checksum } = read_manifest(:held(folder))
   var opened = Store { manifest, checksum, folder, lock }
 
   // If the manifest is stale or another store's, the runs that it doesn't list may be the sample.
@@ -175,10 +175,9 @@ fn Store.remove_temps(self) {
 
 // The lock keeps other commands out of the folder, but not `rm` or `cp`.
 fn Store.check_not_replaced(self) {
-  found: List<u8>? = {
-    file = @folder.open(manifest_name)
-    file.read_exact(max(file.size() - checksum_bytes, 0), checksum_bytes) else []
-  } catch io.Error { reason: :missing, .. } {
+  found: Checksum? = Checksum.read(
+    @folder.open(manifest_name)
+  ) catch io.Error { reason: :missing, .. } {
     none
   }
 
@@ -198,26 +197,26 @@ fn open_and_lock(path: Path) -> (io.Folder, io.Lock) {
   }
 }
 
-pub fn load_manifest(folder: Path) -> Manifest { read_manifest(:at(folder)).0 }
+pub fn load_manifest(path: Path) -> Manifest { read_manifest(:at(path)).manifest }
 
-// Also returns its checksum.
-fn read_manifest(folder: Folder) -> (Manifest, List<u8>) {
-  damaged = Damaged { file: folder.name_of(manifest_name) }
-  file = folder.read(manifest_name) else {
-    names = folder.names()
+data SavedManifest { manifest: Manifest, checksum: Checksum }
+
+fn read_manifest(location: Location) -> SavedManifest {
+  damaged = Damaged { file: location.name_of(manifest_name) }
+  file = location.read(manifest_name) else {
+    names = location.names()
     if names.has(draft_name) { fail Problem.not_a_store }
     if not names.any(name => runs.number_in(name) is not none) { fail Problem.not_a_store }
 
     // A store has its manifest before its first run, but both may have been made since that read.
-    folder.read(manifest_name) else fail damaged
+    location.read(manifest_name) else fail damaged
   }
 
-  (Manifest.decode(file) else fail damaged, copy file.last_items(checksum_bytes))
+  SavedManifest { manifest: Manifest.decode(file) else fail damaged, checksum: Checksum(file) }
 }
 
-// Returns its checksum.
-fn save_manifest(folder: io.Folder, manifest: Manifest) -> List<u8> {
+fn save_manifest(folder: io.Folder, manifest: Manifest) -> Checksum {
   file = manifest.encode()
   folder.save(manifest_name, file)
-  copy file.last_items(checksum_bytes)
+  Checksum(file)
 }

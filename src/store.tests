@@ -36,7 +36,7 @@ test "a draft that fails leaves nothing but a folder that was there before" {
     fail GaveUp {}
   }) fails GaveUp {}
 
-  expect io.exists("s") == had_folder and Folder.at("s").names().is_empty()
+  expect io.exists("s") == had_folder and Location.at("s").names().is_empty()
 }
 
 test "a killed draft takes no lines, and is cleared away even if it has filled the disk" {

@@ -1,4 +1,4 @@
-// Reads the files in a store's folder.
+// Reads the files in a store's folder, by either way of reaching it.
 import file_details
 import io
 import system
@@ -6,9 +6,9 @@ import unix { FileInfo }
 
 // A writer goes by the folder that it holds open, whatever that's called by now. A reader goes by
 // path, which needs no right to list the folder.
-pub type Folder = at(Path) | held(read io.Folder)
+pub type Location = at(Path) | held(read io.Folder)
 
-pub fn Folder.open(self, name: Str) -> io.File {
+pub fn Location.open(self, name: Str) -> io.File {
   match self {
     :at(path) => io.open("{path}/{name}")
     :held(folder) => folder.open(name) catch io.Error { reason: :link, .. } {
@@ -25,7 +25,7 @@ fn target_of(folder: io.Folder, link: Str) -> Text {
 }
 
 // Returns none if there's no such file.
-pub fn Folder.read(self, name: Str) -> List<u8>? {
+pub fn Location.read(self, name: Str) -> List<u8>? {
   match self {
     :at(path) => io.read("{path}/{name}")
     :held(folder) => folder.read(name)
@@ -35,7 +35,7 @@ pub fn Folder.read(self, name: Str) -> List<u8>? {
 }
 
 // A folder that isn't there has none.
-pub fn Folder.names(self) -> List<Text> {
+pub fn Location.names(self) -> List<Text> {
   match self {
     :at(path) => io.list_names(path)
     :held(folder) => folder.list_names()
@@ -45,7 +45,7 @@ pub fn Folder.names(self) -> List<Text> {
 }
 
 // What a message calls this file.
-pub fn Folder.name_of(self, name: Str) -> Text {
+pub fn Location.name_of(self, name: Str) -> Text {
   match self {
     :at(path) => {
       file: Path = "{path}/{name}"
