@@ -1,10 +1,11 @@
 // Makes one store from several.
 import io
 import ./compaction
+import ./drafts
+import ./folders { Problem }
 import ./inputs { Folders, Mistake }
 import ./manifest { Manifest, SampleSize }
 import ./pool { Pool }
-import ./store
 
 pub data Options {
   keep: SampleSize? = none,
@@ -15,24 +16,24 @@ pub data Options {
   runs_per_merge: Int = 64,
 }
 
-pub fn create(target: Path, folders: Folders, options: Options) {
+pub fn create(target: Path, paths: Folders, options: Options) {
   // There's no store until a pool has been approved, and no input joins it after that.
   claim before io.Folder.rename(_, _, _, _, _) { Pool.approve returned _ }
   claim before Pool.add(_, _, _) { Pool.approve never called }
 
-  var totals = inputs.check(target, folders, options.drops_sources)
+  var totals = inputs.check(target, paths, options.drops_sources)
   (seed, keep) = (totals.seed, options.keep else totals.smallest_keep)
-  store.create_from_draft(target, seed, keep, (edit draft) => {
+  drafts.create_store(target, seed, keep, (edit draft) => {
     var pool = Pool(keep)
-    for folder in folders {
+    for path in paths {
       if pool.runs.size >= options.runs_per_merge {
         sizes = pool.runs.map(open_run => open_run.run.live_bytes())
         pool.merge_into(edit draft, compaction.first_worth_merging(sizes))
       }
 
-      snapshot = inputs.open(folder)
-      totals.add(folder, snapshot.manifest)
-      pool.add(folder.display(), snapshot)
+      snapshot = inputs.open(path)
+      totals.add(path, snapshot.manifest)
+      pool.add(path.display(), snapshot)
     }
 
     pool.approve()
@@ -44,9 +45,9 @@ pub fn create(target: Path, folders: Folders, options: Options) {
       rejected: totals.rejected,
       sources: totals.progress_by_source(),
       runs: pool.runs.map(open_run => open_run.run),
-      next_run: draft.next_run(),
+      next_run: draft.next_run,
     }
-  }) catch store.Problem(problem) {
+  }) catch Problem(problem) {
     fail Mistake(target, problem.message)
   }
 }

@@ -1,14 +1,13 @@
 // The stores that a combine reads, and the mistakes that keep them from being combined.
 import io
+import ./folders { Problem }
 import ./manifest { Manifest, Progress, SampleSize }
 import ./store { Snapshot }
 
-// `folder` is spelled as it was on the command line.
-pub data Mistake { folder: Text, reason: Text }
+// `path` is spelled as it was on the command line.
+pub data Mistake { path: Text, reason: Text }
 
-pub fn Mistake.new(folder: Path, reason: Str) -> Mistake {
-  Mistake { folder: folder.display(), reason }
-}
+pub fn Mistake.new(path: Path, reason: Str) -> Mistake { Mistake { path: path.display(), reason } }
 
 pub type Folders = List<Path> where not it.is_empty()
 
@@ -24,9 +23,9 @@ pub type Totals {
   sources: Map<Text, Source> = Map(),
 }
 
-pub fn Totals.add(edit self, folder: Path, manifest: Manifest) {
+pub fn Totals.add(edit self, path: Path, manifest: Manifest) {
   if manifest.seed != @seed {
-    fail Mistake(folder, "its seed is {manifest.seed}, but that of {@first_input} is {@seed}")
+    fail Mistake(path, "its seed is {manifest.seed}, but that of {@first_input} is {@seed}")
   }
 
   @smallest_keep = min(@smallest_keep, manifest.keep)
@@ -34,10 +33,10 @@ pub fn Totals.add(edit self, folder: Path, manifest: Manifest) {
   if @drops_sources { return }
   for name, progress in manifest.sources {
     if @sources.get(name) is some(source) {
-      fail Mistake(folder, "{source.input} also has the source {name} (see --drop-sources)")
+      fail Mistake(path, "{source.input} also has the source {name} (see --drop-sources)")
     }
 
-    @sources[name] = Source { progress, input: folder.display() }
+    @sources[name] = Source { progress, input: path.display() }
   }
 }
 
@@ -48,43 +47,43 @@ pub fn Totals.progress_by_source(self) -> Map<Text, Progress> {
 
 // Finds the mistakes before anything is written. The totals that it returns have the settings, but
 // no counts, since an input may be saved again before its records are read.
-pub fn check(target: Path, folders: Folders, drops_sources: Bool) -> Totals {
+pub fn check(target: Path, paths: Folders, drops_sources: Bool) -> Totals {
   claim never uses files except [files.read]
 
   var names_by_identity = Map<(Int, Int), Text>()
-  for folder in folders {
-    if io.stat(folder) is some(stat) {
+  for path in paths {
+    if io.stat(path) is some(stat) {
       identity = (stat.device, stat.inode)
       if names_by_identity.get(identity) is some(earlier) {
-        fail Mistake(folder, "it's already an input, as {earlier}")
+        fail Mistake(path, "it's already an input, as {earlier}")
       }
 
-      names_by_identity[identity] = folder.display()
+      names_by_identity[identity] = path.display()
     }
 
-    if io.is_within(target, folder) {
-      fail Mistake(target, "the new store can't be the input {folder.display()}, or inside it")
+    if io.is_within(target, path) {
+      fail Mistake(target, "the new store can't be the input {path.display()}, or inside it")
     }
   }
 
-  first = load_manifest(folders[0])
+  first = load_manifest(paths[0])
   var totals = Totals {
     seed: first.seed,
     smallest_keep: first.keep,
-    first_input: folders[0].display(),
+    first_input: paths[0].display(),
     drops_sources,
   }
 
-  for folder in folders { totals.add(folder, load_manifest(folder)) }
+  for path in paths { totals.add(path, load_manifest(path)) }
   Totals { ..totals, rejected: 0, sources: Map() }
 }
 
-fn load_manifest(folder: Path) -> Manifest {
-  store.load_manifest(folder) catch store.Problem(problem) { fail Mistake(folder, problem.message) }
+fn load_manifest(path: Path) -> Manifest {
+  store.load_manifest(path) catch Problem(problem) { fail Mistake(path, problem.message) }
 }
 
-pub fn open(folder: Path) -> Snapshot {
+pub fn open(path: Path) -> Snapshot {
   claim never uses files except [files.read]
 
-  Snapshot.open(folder) catch store.Problem(problem) { fail Mistake(folder, problem.message) }
+  Snapshot.open(path) catch Problem(problem) { fail Mistake(path, problem.message) }
 }

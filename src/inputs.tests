@@ -27,12 +27,12 @@ test "inputs have to be stores with one seed" {
   save_input("a")
   save_input("b", seed: 8)
   expect check("new", ["a", "b"], drops_sources: true) fails Mistake {
-    folder: "b",
+    path: "b",
     reason: "its seed is 8, but that of a is 7",
   }
 
   expect check("new", ["a", "c"], drops_sources: true) fails Mistake {
-    folder: "c",
+    path: "c",
     reason: "there's no store here",
   }
 }
@@ -41,7 +41,7 @@ test "inputs can only share a source if the sources are dropped" {
   save_input("a", sources: ["log"])
   save_input("b", sources: ["own", "log"])
   expect check("new", ["a", "b"], drops_sources: false) fails Mistake {
-    folder: "b",
+    path: "b",
     reason: "a also has the source log (see --drop-sources)",
   }
 

@@ -11,6 +11,7 @@ import ./combine
 import ./engine { Engine }
 import ./exclusions
 import ./feed
+import ./folders
 import ./inputs
 import ./manifest { SampleSize }
 import ./outputs
@@ -228,8 +229,8 @@ fn main() -> u8 {
   command = cli.read<Command>("sampler") catch e { return cli.report(e) }
   run(command).code catch e {
     match e {
-      store.Problem(problem) => report(:failed, problem.message)
-      inputs.Mistake(mistake) => report(:failed, "{mistake.folder}: {mistake.reason}")
+      folders.Problem(problem) => report(:failed, problem.message)
+      inputs.Mistake(mistake) => report(:failed, "{mistake.path}: {mistake.reason}")
       outputs.Misuse(misuse) => report(:failed, misuse.message)
       outputs.OverwritesList(clash) =>
         report(:failed, "{clash.list}: an output would overwrite this list")

@@ -5,13 +5,14 @@ part proofs/pool
 import ./categories { Category }
 import ./contents { Contents }
 import ./discards { Place }
+import ./drafts { Draft }
 import ./manifest { Manifest, SampleSize }
 import ./merge { Merge }
 import ./records { Priority, Record }
 import ./retention { has_below, holds, is_surplus, tighter }
 import ./runs { OpenRun }
 import ./sampling { covers, is_below, ranked }
-import ./store { Draft, Snapshot }
+import ./store { Snapshot }
 
 pub data NeedsDiscarded { input: Text, category: Text, keep: SampleSize }
 

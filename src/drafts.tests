@@ -1,4 +1,7 @@
 import system { FakeDisk }
+import ./locations { Location }
+import ./records { Record }
+import ./store { Snapshot, Store }
 
 with Fs, Disk, FileInfo, FileControl = FakeDisk.new()
 
@@ -14,13 +17,13 @@ fn write_run(edit draft: Draft) -> Manifest {
 }
 
 fn create_with_a_run() {
-  create_from_draft("s", 7, 3, (edit draft) => write_run(edit draft))
+  create_store("s", 7, 3, (edit draft) => write_run(edit draft))
 }
 
 test "a draft is no store until it's finished, and then has only its last run" {
-  create_from_draft("s", 7, 3, (edit draft) => {
+  create_store("s", 7, 3, (edit draft) => {
     _ = write_run(edit draft)
-    expect load_manifest("s") fails Problem.not_a_store
+    expect store.load_manifest("s") fails Problem.not_a_store
     write_run(edit draft)
   })
 
@@ -31,7 +34,7 @@ test "a draft is no store until it's finished, and then has only its last run" {
 test "a draft that fails leaves nothing but a folder that was there before" {
   had_folder = each(false, true)
   if had_folder { io.make_folders("s") }
-  expect create_from_draft("s", 7, 3, (edit draft) => {
+  expect create_store("s", 7, 3, (edit draft) => {
     _ = write_run(edit draft)
     fail GaveUp {}
   }) fails GaveUp {}
@@ -40,10 +43,10 @@ test "a draft that fails leaves nothing but a folder that was there before" {
 }
 
 test "a killed draft takes no lines, and is cleared away even if it has filled the disk" {
-  Fs.write_file("s/{draft_name}", "")
+  Fs.write_file("s/{mark_name}", "")
   Fs.write_file("s/run-4.bodies", "x".repeat(20_000))
   expect Store.open("s") fails Problem.not_a_store
-  expect create("s", 7, 3) fails Problem.not_empty
+  expect store.create("s", 7, 3) fails Problem.not_empty
 
   Fs.free_bytes = 0
   create_with_a_run()
