@@ -145,8 +145,7 @@ fn export(store_path: Path, options: Export) {
   out = options.out?.path()
   counts = options.counts?.path()
   lists = options.exclude.map(file => file.path())
-  outputs.check(store_path, out, counts)
-  outputs.check_lists(lists, out, counts)
+  sample_output = outputs.approve(store_path, lists, out, counts)
 
   excluded = exclusions.load(lists)
   snapshot = Snapshot.open(store_path)
@@ -154,8 +153,8 @@ fn export(store_path: Path, options: Export) {
 
   // A saved sample only takes its name when the closure returns, so it's never there without its
   // counts. A stream has to end first, since its reader may not turn to the counts until then.
-  if out is some(path) and outputs.saved_file(out) is not none {
-    save_by_writer(path, (edit writer) => {
+  if sample_output.kind is :saved(_) {
+    save_by_writer(sample_output.path, (edit writer) => {
       sizes = sample.write(piece => writer.add(piece))
       writer.sync()
       write_counts(counts, reports.counts(snapshot.manifest, sizes))
@@ -231,9 +230,7 @@ fn main() -> u8 {
     match e {
       folders.Problem(problem) => report(:failed, problem.message)
       inputs.Mistake(mistake) => report(:failed, "{mistake.path}: {mistake.reason}")
-      outputs.Misuse(misuse) => report(:failed, misuse.message)
-      outputs.OverwritesList(clash) =>
-        report(:failed, "{clash.list}: an output would overwrite this list")
+      outputs.Misuse(misuse) => report(:failed, misuse.message())
       feed.SourceChanged(changed) => {
         taken = changed.lines.with_noun("line", "lines")
         report(:failed, "the input doesn't begin with the {taken} that this source had before")
