@@ -12,12 +12,13 @@ fn save_input(folder: Str, seed: u64 = 7, keep: SampleSize = 3, sources: [Text] 
 test "the totals count each input once, as it is when it's added" {
   save_input("a", keep: 5, sources: ["west"])
   save_input("b", keep: 4)
-  var totals = check("new", ["a", "b"], drops_sources: false)
-  expect totals.seed == 7 and totals.smallest_keep == 4
+  settings = check("new", ["a", "b"], drops_sources: false)
+  expect settings.seed == 7 and settings.smallest_keep == 4
 
   save_input("b", keep: 4, sources: ["north"])
-  totals.add("a", open("a").manifest)
-  totals.add("b", open("b").manifest)
+  var totals = Totals()
+  totals.add(settings, "a", open("a").manifest)
+  totals.add(settings, "b", open("b").manifest)
   expect totals.rejected == 4
   expect totals.progress_by_source().map((name, progress) => "{name} {progress.lines}")
     == ["north 5", "west 4"]
@@ -45,8 +46,9 @@ test "inputs can only share a source if the sources are dropped" {
     reason: "a also has the source log (see --drop-sources)",
   }
 
-  var totals = check("new", ["a", "b"], drops_sources: true)
-  totals.add("b", open("b").manifest)
+  settings = check("new", ["a", "b"], drops_sources: true)
+  var totals = Totals()
+  totals.add(settings, "b", open("b").manifest)
   expect totals.progress_by_source().is_empty()
 }
 

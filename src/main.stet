@@ -26,7 +26,7 @@ type Command =
   | add(store: cli.File, file: cli.FileOrDash?, Add)  // read lines of CATEGORY, ID and PAYLOAD
   | export(store: cli.File, Export)  // write the lowest-priority records of each category
   | compact(store: cli.File)  // rewrite the store as one run, with no surplus
-  | combine(new: cli.File, input: Stores, Combine)  // make one store from several
+  | combine(new: cli.File, input: Inputs, Combine)  // make one store from several
   | stats(store: cli.File)  // print the settings and the counts
 
 data Init {
@@ -53,7 +53,7 @@ data Export {
   counts: cli.File?,        // where the counts go (default: standard error)
 }
 
-type Stores = List<cli.File> where it.size > 0
+type Inputs = List<cli.File> where it.size > 0
 
 data Combine {
   keep: SampleSize?,   // how many records to keep of each category (default: the inputs' smallest)
@@ -209,9 +209,9 @@ fn run(command: Command) -> Exit {
     :add(operand, file, options) => return add(operand.path(), file?.path(), options)
     :export(operand, options) => export(operand.path(), options)
     :compact(operand) => compact(operand.path())
-    :combine(target, stores, options) => combine.create(
+    :combine(target, operands, options) => combine.create(
       target.path(),
-      stores.map(input => input.path()),
+      operands.map(input => input.path()),
       combine.Options { keep: options.keep, drops_sources: options.drop_sources },
     )
     :stats(operand) => print_stats(operand.path())
