@@ -20,19 +20,19 @@ fn tier(run: Run) -> Int {
 }
 
 // Returns the runs to merge next, which is no runs once the store is in shape.
-pub fn next_rewrite(listed: [Run]) -> List<Run> {
+pub fn next_rewrite(all_runs: [Run]) -> List<Run> {
   // Rewriting doesn't stop while more than half of any run is dropped tails.
   claim if result.is_empty() {
-    every run in listed { run.written.bytes - run.live_bytes() <= run.live_bytes() }
+    every run in all_runs { run.written.bytes - run.live_bytes() <= run.live_bytes() }
   }
 
   claim every run in result {
-    any other in listed { identical(run, other) }
+    any other in all_runs { identical(run, other) }
   }
 
-  surplus = listed.filter(is_mostly_surplus)
+  surplus = all_runs.filter(is_mostly_surplus)
   if not surplus.is_empty() { return surplus }
-  for _, peers in listed.group_by(tier) {
+  for _, peers in all_runs.group_by(tier) {
     if peers.size >= runs_per_tier { return peers }
   }
 

@@ -16,7 +16,7 @@ fn run_of(number: Size, written_bytes: Size, live_bytes: Size) -> Run {
   }
 }
 
-fn chosen(listed: [Run]) -> List<Size> { next_rewrite(listed).map(run => run.number) }
+fn chosen(all_runs: [Run]) -> List<Size> { next_rewrite(all_runs).map(run => run.number) }
 
 test "a run is rewritten once more than half of it is surplus" {
   expect chosen([run_of(1, 100, 50), run_of(2, 100, 100)]) == []
@@ -24,12 +24,12 @@ test "a run is rewritten once more than half of it is surplus" {
 }
 
 test "eight runs of about one size are merged, and a much larger one is left alone" {
-  var listed = List.filled_by(7, i => run_of(i, 100 + 50 * i, 100 + 50 * i))
-  listed.push(run_of(7, 9000, 9000))
-  expect chosen(listed) == []
+  var all_runs = List.filled_by(7, i => run_of(i, 100 + 50 * i, 100 + 50 * i))
+  all_runs.push(run_of(7, 9000, 9000))
+  expect chosen(all_runs) == []
 
-  listed.push(run_of(8, 64, 64))
-  expect chosen(listed) == [0, 1, 2, 3, 4, 5, 6, 8]
+  all_runs.push(run_of(8, 64, 64))
+  expect chosen(all_runs) == [0, 1, 2, 3, 4, 5, 6, 8]
 }
 
 test first_worth_merging {

@@ -42,14 +42,14 @@ pub spec fn Contents.live(self, run: Run, category: Str) -> [Record] {
 }
 
 // A category's live records in all of these runs, with their repeats.
-pub spec fn Contents.stored(self, listed: [Run], category: Str) -> [Record] {
+pub spec fn Contents.stored(self, stored_runs: [Run], category: Str) -> [Record] {
   opaque
 
   claim every record: Record {
-    result.has(record) == any run in listed { @live(run, category).has(record) }
+    result.has(record) == any run in stored_runs { @live(run, category).has(record) }
   }
 
-  listed.flat_map(run => @live(run, category))
+  stored_runs.flat_map(run => @live(run, category))
 }
 
 pub spec fn Contents.unread(self, cursor: Cursor) -> [Record] {

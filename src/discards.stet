@@ -25,7 +25,7 @@ pub fn first_places(snapshot: Snapshot) -> Map<Text, Place> {
   claim every contents: Contents {
     every name: Text {
       if succeeds and contents.match_files() {
-        is_first(result.get(name), snapshot.manifest, contents, name)
+        marks_first_discard(result.get(name), snapshot.manifest, contents, name)
       }
     }
   }
@@ -41,7 +41,7 @@ pub fn first_places(snapshot: Snapshot) -> Map<Text, Place> {
     invariant every contents: Contents {
       every other: Text {
         if contents.match_files() and not _rest.has(other) {
-          is_first(places.get(other), snapshot.manifest, contents, other)
+          marks_first_discard(places.get(other), snapshot.manifest, contents, other)
         }
       }
     }
@@ -56,7 +56,9 @@ pub fn first_places(snapshot: Snapshot) -> Map<Text, Place> {
 // records have come in since the last ranking. Otherwise it's the one that set the threshold.
 fn first_place(snapshot: Snapshot, name: Str) -> Place? {
   claim every contents: Contents {
-    if succeeds and contents.match_files() { is_first(result, snapshot.manifest, contents, name) }
+    if succeeds and contents.match_files() {
+      marks_first_discard(result, snapshot.manifest, contents, name)
+    }
   }
 
   category = snapshot.manifest.category(name)
@@ -79,7 +81,7 @@ pub fn has_enough_below(open_runs: [OpenRun], name: Str, place: Place, size: Sam
   claim every contents: Contents {
     if succeeds and contents.match_files() {
       result
-        == (ranked(contents.stored(runs.listing(open_runs), name)).get(size - 1) is some(last)
+        == (ranked(contents.stored(runs.of(open_runs), name)).get(size - 1) is some(last)
           and place.is_past(last))
     }
   }

@@ -197,9 +197,7 @@ fn Engine.tighten_thresholds(edit self, scope: Scope) {
   edit manifest = @store.manifest
   names = manifest.categories.keys()
   for at, name in names {
-    invariant every later in names[at..] {
-      are_alike(runs.listing(open_runs), manifest.runs, later)
-    }
+    invariant every later in names[at..] { are_alike(runs.of(open_runs), manifest.runs, later) }
 
     invariant every contents: Contents {
       if contents.match_files() { manifest.can_replace(start, contents) }
@@ -248,7 +246,7 @@ fn write_merged(edit writer: runs.Writer, open_runs: [OpenRun], names: [Text]) {
       every name: Text {
         writer.written(name)
           == if names.has(name) {
-            ranked(contents.stored(runs.listing(open_runs), name))
+            ranked(contents.stored(runs.of(open_runs), name))
           } else {
             (old writer).written(name)
           }
@@ -268,7 +266,7 @@ fn add_merged(edit writer: runs.Writer, open_runs: [OpenRun], name: Str) {
     and every other: Text { writer.written(other) == (old writer).written(other) }
   claim every contents: Contents {
     if succeeds and contents.match_files() {
-      writer.added == ranked(contents.stored(runs.listing(open_runs), name))
+      writer.added == ranked(contents.stored(runs.of(open_runs), name))
     }
   }
 

@@ -97,7 +97,7 @@ pub fn LockedFolder.replace_manifest(edit self, manifest: Manifest) {
 }
 
 pub fn LockedFolder.open_runs(self, seed: u64, wanted: [Run]) -> List<OpenRun> {
-  claim if succeeds { identical(runs.listing(result), wanted) }
+  claim if succeeds { identical(runs.of(result), wanted) }
 
   @check_not_replaced()
   wanted.map(run => OpenRun.open(:held(@folder), seed, run)) catch Damaged(missing) {

@@ -12,7 +12,7 @@ type Head { record: Record, source: Int }
 pub type Merge {
   readers: List<RecordReader>,
   heads: Heap<Head> = Heap(),
-  pub readonly listed: ProofOnly<List<Run>>,
+  pub readonly stored_runs: ProofOnly<List<Run>>,
   pub readonly category: ProofOnly<Text>,
   pub readonly given: ProofOnly<List<Record>> = proof_only([]),  // all that `next` has returned
 }
@@ -24,7 +24,7 @@ fn is_earlier(first: Head, second: Head) -> Bool {
 pub fn Merge.new(open_runs: [OpenRun], category: Str) -> Merge {
   from open_runs
   claim if succeeds {
-    identical(result.listed, runs.listing(open_runs))
+    identical(result.stored_runs, runs.of(open_runs))
       and result.category == category
       and result.given.is_empty()
   }
@@ -35,14 +35,14 @@ pub fn Merge.new(open_runs: [OpenRun], category: Str) -> Merge {
 
   var merge = Merge {
     readers: open_runs.map(run => run.records(category)),
-    listed: proof_only(runs.listing(open_runs)),
+    stored_runs: proof_only(runs.of(open_runs)),
     category: proof_only(category),
   }
 
   spec start = merge
   prove every contents: Contents {
     every source in 0..open_runs.size {
-      start.unread(contents, source) == contents.live(start.listed[source], category)
+      start.unread(contents, source) == contents.live(start.stored_runs[source], category)
     }
   }
 
@@ -149,7 +149,7 @@ fn Merge.read_head(edit self, source: Int) {
 
 // The live records of all the runs, with their repeats.
 pub spec fn Merge.population(self, contents: Contents) -> [Record] {
-  contents.stored(@listed, @category)
+  contents.stored(@stored_runs, @category)
 }
 
 // What has been given out so far is the lowest of the population, and the rest is still to come.

@@ -62,7 +62,7 @@ pub fn Pool.add(edit self, input: Str, take snapshot: Snapshot) {
   note_discards(edit @lowest_discards, input, places)
   absorb_all(edit @categories, snapshot.manifest.categories)
   @runs.append(snapshot.into_runs())
-  prove identical(runs.listing(@runs), runs.listing(start.runs) + manifest.runs)
+  prove identical(runs.of(@runs), runs.of(start.runs) + manifest.runs)
   prove every contents: Contents {
     every name: Text {
       @share(contents, name).held
@@ -99,18 +99,18 @@ fn note_discards(edit lowest: Map<Text, Discard>, input: Str, places: Map<Text, 
   }
 }
 
-fn absorb_all(edit categories: Map<Text, Category>, others: Map<Text, Category>) {
+fn absorb_all(edit categories: Map<Text, Category>, added: Map<Text, Category>) {
   claim every name: Text {
     (categories.get(name)?.seen else 0)
-        == ((old categories).get(name)?.seen else 0) + (others.get(name)?.seen else 0)
+        == ((old categories).get(name)?.seen else 0) + (added.get(name)?.seen else 0)
       and categories.get(name)?.threshold
-        == tighter((old categories).get(name)?.threshold, others.get(name)?.threshold)
+        == tighter((old categories).get(name)?.threshold, added.get(name)?.threshold)
   }
 
-  for name, other in others { categories.get_or_insert(name, Category()).absorb(other) }
+  for name, category in added { categories.get_or_insert(name, Category()).absorb(category) }
 }
 
-// This has to wait for the last input, whose records may fill the sample below the others'
+// This has to wait for the last input, whose records may fill the sample below the unmerged'
 // discards.
 pub fn Pool.approve(self) {
   // An approved pool is like a store that saw it all, and its samples have nothing that was
@@ -155,25 +155,25 @@ pub fn Pool.merge_into(edit self, edit draft: Draft, first: Size) {
 
   spec start = self
   chosen = @runs.split_off(first)
-  spec others = runs.listing(@runs)
-  prove identical(runs.listing(start.runs), others + runs.listing(chosen))
+  spec unmerged = runs.of(@runs)
+  prove identical(runs.of(start.runs), unmerged + runs.of(chosen))
   merged = draft.replace_run((edit writer) => {
     write_lowest(edit writer, edit @categories, chosen, @keep)
   })
 
   spec run = merged.run
   @runs.push(merged)
-  prove identical(runs.listing(@runs), others + [run])
+  prove identical(runs.of(@runs), unmerged + [run])
   prove every contents: Contents {
     every name: Text {
       start.share(contents, name).held
-        == contents.stored(others, name) + contents.stored(runs.listing(chosen), name)
+        == contents.stored(unmerged, name) + contents.stored(runs.of(chosen), name)
     }
   }
 
   prove every contents: Contents {
     every name: Text {
-      @share(contents, name).held == contents.stored(others, name) + contents.live(run, name)
+      @share(contents, name).held == contents.stored(unmerged, name) + contents.live(run, name)
     }
   }
 
@@ -192,7 +192,7 @@ pub fn Pool.merge_into(edit self, edit draft: Draft, first: Size) {
         is_trim_of(
           contents.live(run, name),
           @share(contents, name).threshold,
-          contents.stored(runs.listing(chosen), name),
+          contents.stored(runs.of(chosen), name),
           start.share(contents, name).threshold,
           @keep,
         )
@@ -210,8 +210,8 @@ pub fn Pool.merge_into(edit self, edit draft: Draft, first: Size) {
     merging_is_safe(
       @share(contents, name),
       start.share(contents, name),
-      contents.stored(others, name),
-      contents.stored(runs.listing(chosen), name),
+      contents.stored(unmerged, name),
+      contents.stored(runs.of(chosen), name),
       contents.live(run, name),
     )
   }
@@ -234,7 +234,7 @@ fn write_lowest(
         is_trim_of(
           writer.written(name),
           categories.get(name)?.threshold,
-          contents.stored(runs.listing(open_runs), name),
+          contents.stored(runs.of(open_runs), name),
           (old categories).get(name)?.threshold,
           keep,
         )
@@ -257,7 +257,7 @@ fn write_lowest(
           is_trim_of(
             writer.written(other),
             categories.get(other)?.threshold,
-            contents.stored(runs.listing(open_runs), other),
+            contents.stored(runs.of(open_runs), other),
             (old categories).get(other)?.threshold,
             keep,
           )
@@ -274,7 +274,7 @@ fn write_lowest(
 fn categories_in(open_runs: [OpenRun]) -> Set<Text> {
   claim every contents: Contents {
     every name: Text {
-      result.has(name) or contents.stored(runs.listing(open_runs), name).is_empty()
+      result.has(name) or contents.stored(runs.of(open_runs), name).is_empty()
     }
   }
 
@@ -303,7 +303,7 @@ fn add_lowest(
       is_trim_of(
         writer.added,
         category.threshold,
-        contents.stored(runs.listing(open_runs), name),
+        contents.stored(runs.of(open_runs), name),
         old category.threshold,
         keep,
       )

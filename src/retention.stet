@@ -68,7 +68,7 @@ pub proof fn enough_is_retained(
 }
 
 // Nor does it to a sample that leaves some IDs out, if the lowest `keep` records can still fill it.
-pub proof fn enough_others_are_retained(
+pub proof fn enough_unlisted_are_retained(
   held: [Record],
   arrived: [Record],
   threshold: Priority?,
@@ -85,8 +85,8 @@ pub proof fn enough_others_are_retained(
   }
 
   enough_is_retained(held, arrived, threshold, keep, keep)
-  sampling.lowest_others_are_ranked_first(sample_of(arrived, keep), held, excluded)
-  sampling.lowest_others_are_ranked_first(sample_of(arrived, keep), arrived, excluded)
+  sampling.lowest_unlisted_are_ranked_first(sample_of(arrived, keep), held, excluded)
+  sampling.lowest_unlisted_are_ranked_first(sample_of(arrived, keep), arrived, excluded)
 }
 
 pub proof fn rank_is_a_position(priority: Priority, rank: Int, population: [Record]) {

@@ -164,16 +164,17 @@ pub fn OpenRun.open(location: Location, seed: u64, run: Run) -> OpenRun {
   bodies = bodies_name(run.number)
   OpenRun {
     run,
-    summary: open_listed(location, summary),
+    summary: open_file(location, summary),
     summary_salt: salt(seed, run, summary),
-    bodies: open_listed(location, bodies),
+    bodies: open_file(location, bodies),
     bodies_salt: salt(seed, run, bodies),
   }
 }
 
-pub spec fn listing(open_runs: [OpenRun]) -> [Run] { open_runs.map(open_run => open_run.run) }
+// These runs as a manifest has them, without their files.
+pub spec fn of(open_runs: [OpenRun]) -> [Run] { open_runs.map(open_run => open_run.run) }
 
-fn open_listed(location: Location, name: Str) -> io.File {
+fn open_file(location: Location, name: Str) -> io.File {
   location.open(name) catch io.Error { reason: :missing, .. } {
     fail Damaged { file: location.name_of(name) }
   }

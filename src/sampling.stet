@@ -125,8 +125,8 @@ proof fn lowest_agree(first: [Record], second: [Record], population: [Record], c
   if count > 0 { lowest_agree(first, second, population, count - 1) }
 }
 
-// Leaving out some IDs doesn't change the order of the others, or which of their copies count.
-pub proof fn others_keep_their_order(population: [Record], excluded: Ids) {
+// Leaving out some IDs doesn't change the order of the rest, or which of their copies count.
+pub proof fn unlisted_keep_their_order(population: [Record], excluded: Ids) {
   about ranked(without(population, excluded))
 
   claim ranked(without(population, excluded)) == without(ranked(population), excluded)
@@ -135,7 +135,7 @@ pub proof fn others_keep_their_order(population: [Record], excluded: Ids) {
   prove is_whole(without(ranked(population), excluded), without(population, excluded))
 }
 
-pub proof fn others_are_nested(start: [Record], whole: [Record], excluded: Ids) {
+pub proof fn unlisted_are_nested(start: [Record], whole: [Record], excluded: Ids) {
   about without(start, excluded), without(whole, excluded)
 
   require start.is_prefix_of(whole)
@@ -143,7 +143,11 @@ pub proof fn others_are_nested(start: [Record], whole: [Record], excluded: Ids) 
   claim without(start, excluded).is_prefix_of(without(whole, excluded))
 }
 
-pub proof fn lowest_others_are_ranked_first(taken: [Record], population: [Record], excluded: Ids) {
+pub proof fn lowest_unlisted_are_ranked_first(
+  taken: [Record],
+  population: [Record],
+  excluded: Ids,
+) {
   about without(taken, excluded), without(population, excluded)
 
   require taken.is_prefix_of(ranked(population))
@@ -153,7 +157,7 @@ pub proof fn lowest_others_are_ranked_first(taken: [Record], population: [Record
 
 // With a list too, a smaller sample is the start of a larger one, and two of one size are equal.
 // Neither the order of the records nor that of the list matters.
-pub proof fn samples_of_others_are_nested(
+pub proof fn samples_of_unlisted_are_nested(
   small_size: Int,
   large_size: Int,
   population: [Record],

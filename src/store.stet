@@ -35,7 +35,7 @@ pub fn load_manifest(path: Path) -> Manifest { folders.read_manifest(:at(path)).
 
 // The store as one commit left it. It takes no lock, so it can be read while an `add` goes on.
 pub type Snapshot { pub readonly manifest: Manifest, pub readonly runs: List<OpenRun> }
-  claim identical(runs.listing(@runs), @manifest.runs)
+  claim identical(runs.of(@runs), @manifest.runs)
 
 pub spec fn Snapshot.stored(self, contents: Contents, category: Str) -> [Record] {
   contents.stored(@manifest.runs, category)

@@ -61,14 +61,14 @@ fn find_cut(open_runs: [OpenRun], category: Str, keep: SampleSize) -> Cut {
 
   claim every contents: Contents {
     if succeeds and contents.match_files() {
-      result.is_right(contents, runs.listing(open_runs), category, keep)
+      result.is_right(contents, runs.of(open_runs), category, keep)
     }
   }
 
-  spec listed = runs.listing(open_runs)
+  spec stored_runs = runs.of(open_runs)
   var readers = open_runs.map(run => run.entries(category)), heads = Heap<Head>()
   for source in 0..readers.size {
-    invariant are_reading(readers, listed, category) and is_heap(heads.items(), is_earlier)
+    invariant are_reading(readers, stored_runs, category) and is_heap(heads.items(), is_earlier)
     invariant every head in heads.items() { 0 <= head.source < source }
     invariant every i in 0..source { has_passed(readers, heads.items(), i, 0) }
     invariant every i in source..readers.size { readers[i].cursor.at == 0 }
@@ -81,23 +81,23 @@ fn find_cut(open_runs: [OpenRun], category: Str, keep: SampleSize) -> Cut {
 
   var ranking = Ranking { keep }, live = List.filled(open_runs.size, Amount {})
   while heads.pop(is_earlier) is some(head) {
-    invariant are_reading(readers, listed, category) and is_heap(heads.items(), is_earlier)
+    invariant are_reading(readers, stored_runs, category) and is_heap(heads.items(), is_earlier)
     invariant have_passed(readers, heads.items(), live) and ranking.keep == keep
     invariant every contents: Contents {
       if contents.match_files() {
         are_last_read(heads.items(), readers, contents)
-          and ranking.has_kept(live, contents, listed, category)
+          and ranking.has_kept(live, contents, stored_runs, category)
       }
     }
 
-    prove are_reading(readers, listed, category)
+    prove are_reading(readers, stored_runs, category)
 
     // With the head put back, the readers are where they were.
     prove have_passed(readers, heads.items() + [head], live)
 
     // The heap gave up its lowest head.
     prove is_minimum(head, heads.items(), is_earlier)
-    proof head_is_next(head, heads.items(), readers, live, listed, category)
+    proof head_is_next(head, heads.items(), readers, live, stored_runs, category)
     if not ranking.keeps(head.entry.priority) {
       return Cut { first_surplus: head.entry.priority, live }
     }
@@ -110,13 +110,19 @@ fn find_cut(open_runs: [OpenRun], category: Str, keep: SampleSize) -> Cut {
 }
 
 // Each run is cut just where the surplus begins, which is above `keep` different priorities.
-spec fn Cut.is_right(self, contents: Contents, listed: [Run], category: Str, keep: Int) -> Bool {
-  @live.size == listed.size
-    and (every i, run in listed {
+spec fn Cut.is_right(
+  self,
+  contents: Contents,
+  stored_runs: [Run],
+  category: Str,
+  keep: Int,
+) -> Bool {
+  @live.size == stored_runs.size
+    and (every i, run in stored_runs {
       is_cut_at(contents.live(run, category), @live[i].records, @first_surplus)
     })
     and if @first_surplus is some(surplus) {
-      has_rank(surplus, keep, contents.stored(listed, category))
+      has_rank(surplus, keep, contents.stored(stored_runs, category))
     }
 }
 
@@ -130,7 +136,7 @@ spec fn is_cut_at(section: [Record], count: Int, first_surplus: Priority?) -> Bo
 // changes. `open_runs` are the manifest's runs, in its order.
 pub fn tighten(edit manifest: Manifest, open_runs: [OpenRun], name: Str) {
   require open_runs.size == manifest.runs.size
-  proved require are_alike(runs.listing(open_runs), manifest.runs, name)
+  proved require are_alike(runs.of(open_runs), manifest.runs, name)
 
   // No category loses a record that it should hold, and no threshold is tighter than is safe.
   claim every contents: Contents {

@@ -40,7 +40,7 @@ test "the next-lowest records replace the listed ones, for that export alone" wi
   })
 }
 
-test "a category that has had too few others gives them all, to any output" with scenarios {
+test "a category that has too few unlisted records gives them all, to any output" with scenarios {
   command = "export lab --size 3 --category fall --exclude bad.txt"
   sample = "fall\t2\tf2\nfall\t4\tf4\n"
   counts = "category\tseen\tsampled\nfall\t3\t2\nsit\t1\t0\nwalk\t7\t0\n"

@@ -2,7 +2,7 @@
 part of discards
 
 // All that a store with this keep has discarded.
-pub spec fn all_of(arrived: [Record], keep: Int) -> [Record] {
+pub spec fn discarded_from(arrived: [Record], keep: Int) -> [Record] {
   all = ranked(arrived)
   all[min(max(keep, 0), all.size)..]
 }
@@ -28,8 +28,13 @@ pub spec fn begin_at(found: Place?, arrived: [Record], threshold: Priority?, kee
     and if threshold is some(limit) { place.is_within(limit) }
 }
 
-// The same, for whatever records this store may have been given.
-pub spec fn is_first(found: Place?, manifest: Manifest, contents: Contents, name: Str) -> Bool {
+// `found` marks this store's first discarded record, whatever records it may have been given.
+pub spec fn marks_first_discard(
+  found: Place?,
+  manifest: Manifest,
+  contents: Contents,
+  name: Str,
+) -> Bool {
   every arrived: List<Record> {
     if manifest.retains(contents, name, arrived) {
       begin_at(found, arrived, manifest.threshold(name), manifest.keep)

@@ -1,9 +1,9 @@
 // The terms and lemmas with which the engine's steps are proved.
 part of engine
 
-spec fn are_among(chosen: [Run], listed: [Run]) -> Bool {
+spec fn are_among(chosen: [Run], all_runs: [Run]) -> Bool {
   every run in chosen {
-    any other in listed { identical(run, other) }
+    any other in all_runs { identical(run, other) }
   }
 }
 

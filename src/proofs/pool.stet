@@ -11,7 +11,7 @@ spec data Share {
 }
 
 spec fn Pool.share(self, contents: Contents, name: Str) -> Share {
-  @share_with(contents.stored(runs.listing(@runs), name), name)
+  @share_with(contents.stored(runs.of(@runs), name), name)
 }
 
 spec fn Pool.share_with(self, held: [Record], name: Str) -> Share {
@@ -81,7 +81,7 @@ spec fn has_joined(now: Share, was: Share, input: Manifest, contents: Contents, 
     every discarded: List<Record> {
       every added: List<Record> {
         if was.is_right(arrived, discarded) and input.retains(contents, name, added) {
-          now.is_right(arrived + added, discarded + discards.all_of(added, input.keep))
+          now.is_right(arrived + added, discarded + discards.discarded_from(added, input.keep))
         }
       }
     }
@@ -101,7 +101,7 @@ proof fn joining_is_safe(
   require now.threshold == tighter(was.threshold, input.threshold(name))
   require now.lowest_discard == lower(was.lowest_discard, found)
   require if input.keep < was.keep {
-    discards.is_first(found, input, contents, name)
+    discards.marks_first_discard(found, input, contents, name)
   } else {
     found is none
   }
@@ -112,7 +112,7 @@ proof fn joining_is_safe(
     every discarded: List<Record> {
       every added: List<Record> {
         if was.is_right(arrived, discarded) and input.retains(contents, name, added) {
-          now.is_right(arrived + added, discarded + discards.all_of(added, input.keep))
+          now.is_right(arrived + added, discarded + discards.discarded_from(added, input.keep))
         }
       }
     }
@@ -133,11 +133,11 @@ proof fn joining_is_safe(
     }
 
     if found is some(place) {
-      prove every record in discards.all_of(added, input.keep) {
+      prove every record in discards.discarded_from(added, input.keep) {
         not is_below(record, ranked(added)[input.keep])
       }
 
-      prove every record in discards.all_of(added, input.keep) { not place.is_past(record) }
+      prove every record in discards.discarded_from(added, input.keep) { not place.is_past(record) }
     }
   }
 }
@@ -222,12 +222,12 @@ spec fn Share.can_replace(self, earlier: Share) -> Bool {
 proof fn merging_is_safe(
   now: Share,
   was: Share,
-  others: [Record],
+  unmerged: [Record],
   chosen: [Record],
   written: [Record],
 ) {
   require now.keep == was.keep, now.seen == was.seen, now.lowest_discard == was.lowest_discard
-  require was.held == others + chosen, now.held == others + written
+  require was.held == unmerged + chosen, now.held == unmerged + written
   require is_trim_of(written, now.threshold, chosen, was.threshold, was.keep)
 
   claim now.can_replace(was)

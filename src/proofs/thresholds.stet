@@ -1,11 +1,11 @@
 // The terms and lemmas with which a cut is proved.
 part of thresholds
 
-spec fn are_reading(readers: [EntryReader], listed: [Run], category: Str) -> Bool {
-  readers.size == listed.size and every i, reader in readers {
-    reader.cursor.run_key == listed[i].key()
+spec fn are_reading(readers: [EntryReader], stored_runs: [Run], category: Str) -> Bool {
+  readers.size == stored_runs.size and every i, reader in readers {
+    reader.cursor.run_key == stored_runs[i].key()
       and reader.cursor.category == category
-      and reader.cursor.end == listed[i].live_count(category)
+      and reader.cursor.end == stored_runs[i].live_count(category)
       and reader.cursor.at <= reader.cursor.end
   }
 }
@@ -37,16 +37,16 @@ spec fn Ranking.has_kept(
   self,
   live: [Amount],
   contents: Contents,
-  listed: [Run],
+  stored_runs: [Run],
   category: Str,
 ) -> Bool {
-  live.size == listed.size
+  live.size == stored_runs.size
     and (if @highest is some(highest) {
-      has_rank(highest, @count - 1, contents.stored(listed, category))
+      has_rank(highest, @count - 1, contents.stored(stored_runs, category))
     })
     and every i in 0..live.size {
       every at in 0..live[i].records {
-        contents.live(listed[i], category).get(at) is some(record)
+        contents.live(stored_runs[i], category).get(at) is some(record)
           and @highest is some(highest)
           and record.priority <= highest
       }
@@ -56,24 +56,26 @@ spec fn Ranking.has_kept(
 // The head that was popped is its run's next record, and no run has a lower one left to rank.
 proof fn head_is_next(
   head: Head,
-  others: [Head],
+  other_heads: [Head],
   readers: [EntryReader],
   live: [Amount],
-  listed: [Run],
+  stored_runs: [Run],
   category: Str,
 ) {
-  require are_reading(readers, listed, category), have_passed(readers, others + [head], live)
-  require is_minimum(head, others, is_earlier)
+  require are_reading(readers, stored_runs, category),
+    have_passed(readers, other_heads + [head], live)
+  require is_minimum(head, other_heads, is_earlier)
   claim 0 <= head.source < live.size
     and readers[head.source].cursor.at == live[head.source].records + 1
-  claim every other in others { other.source != head.source }
+  claim every other in other_heads { other.source != head.source }
   claim every contents: Contents {
-    if are_last_read(others + [head], readers, contents) {
-      contents.live(listed[head.source], category).get(live[head.source].records) is some(record)
+    if are_last_read(other_heads + [head], readers, contents) {
+      contents.live(stored_runs[head.source], category).get(live[head.source].records)
+          is some(record)
         and record.priority == head.entry.priority
-        and contents.stored(listed, category).has(record)
+        and contents.stored(stored_runs, category).has(record)
         and every i in 0..live.size {
-          if contents.live(listed[i], category).get(live[i].records) is some(next) {
+          if contents.live(stored_runs[i], category).get(live[i].records) is some(next) {
             next.priority >= head.entry.priority
           }
         }
@@ -81,7 +83,8 @@ proof fn head_is_next(
   }
 
   prove every i in 0..live.size {
-    live[i].records == readers[i].cursor.end or any other in others + [head] { other.source == i }
+    live[i].records == readers[i].cursor.end
+      or any other in other_heads + [head] { other.source == i }
   }
 }
 
