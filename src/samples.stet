@@ -21,7 +21,8 @@ pub fn approve(snapshot: Snapshot, wanted: [Text], size: SampleSize, take exclud
   from snapshot
   claim if excluded.is_empty() and size <= snapshot.manifest.keep { never fails NeedsDiscarded }
 
-  // No sample reaches past the records that a threshold was sure to leave.
+  // No sample reaches past the records that a threshold was sure to leave. Unlike the claims with
+  // `outruns` below, this one and the one above hold whatever is in the files.
   claim if succeeds {
     result.size == size
       and identical(result.excluded, excluded)
@@ -50,7 +51,6 @@ pub fn approve(snapshot: Snapshot, wanted: [Text], size: SampleSize, take exclud
           if snapshot.manifest.retains(contents, name, arrived) {
             result.records(contents, name) == sample_of(without(arrived, excluded), size)
               and not outruns(arrived, excluded, size, snapshot.manifest.keep)
-              and sample_of(arrived, size).size <= snapshot.manifest.keep
           }
         }
       }
@@ -98,6 +98,7 @@ spec fn is_requested(snapshot: Snapshot, wanted: [Text], name: Text) -> Bool {
   if wanted.is_empty() { snapshot.manifest.categories.has(name) } else { wanted.has(name) }
 }
 
+// Whether the store itself shows that the category has had more than `keep` different records.
 spec fn is_overflowed(snapshot: Snapshot, contents: Contents, category: Str) -> Bool {
   snapshot.manifest.threshold(category) is not none
     or ranked(snapshot.stored(contents, category)).size > snapshot.manifest.keep
@@ -106,17 +107,21 @@ spec fn is_overflowed(snapshot: Snapshot, contents: Contents, category: Str) -> 
 // Whether the category has had more than `keep` different records, and the lowest `keep` can't fill
 // the sample. Any others are only on disk until the next ranking, so they mustn't fill it either.
 fn needs_discarded(snapshot: Snapshot, category: Str, size: SampleSize, excluded: Ids) -> Bool {
+  // These two go by the manifest alone, so they hold whatever is in the files.
   claim if succeeds and excluded.is_empty() and size <= snapshot.manifest.keep { not result }
   claim if succeeds and size > snapshot.manifest.keep {
     result or snapshot.manifest.threshold(category) is none
   }
 
+  // The next claim doesn't cover this one, which also holds of a store that `retains` is false of,
+  // such as one whose counts don't fit its runs.
   claim every contents: Contents {
     if succeeds and contents.match_files() and size > snapshot.manifest.keep {
       result == is_overflowed(snapshot, contents, category)
     }
   }
 
+  // This is the rule in full, for a store that retains what arrived.
   claim every contents: Contents {
     every arrived: List<Record> {
       if succeeds

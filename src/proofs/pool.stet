@@ -11,14 +11,10 @@ spec data Share {
 }
 
 spec fn Pool.share(self, contents: Contents, name: Str) -> Share {
-  @share_with(contents.stored(runs.of(@runs), name), name)
-}
-
-spec fn Pool.share_with(self, held: [Record], name: Str) -> Share {
   Share {
     keep: @keep,
     seen: @categories.get(name)?.seen else 0,
-    held,
+    held: contents.stored(runs.of(@runs), name),
     threshold: @categories.get(name)?.threshold,
     lowest_discard: @lowest_discards.get(name)?.place,
   }
