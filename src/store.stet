@@ -80,6 +80,8 @@ pub fn Store.open(path: Path) -> Store {
 }
 
 pub fn Store.open_runs(self, wanted: [Run]) -> List<OpenRun> {
+  claim if succeeds { identical(runs.of(result), wanted) }
+
   @locked.open_runs(@manifest.seed, wanted)
 }
 
