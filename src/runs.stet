@@ -58,7 +58,7 @@ pub type Writer {
   pub readonly added: ProofOnly<List<Record>> = proof_only([]),  // since the last section ended
   ended: ProofOnly<List<EndedSection>> = proof_only([]),
 }
-  // The run lists as live all that was written.
+  // The run counts as live all that was written.
   claim @section.records == @added.size
   claim every category: Text {
     @run.live_count(category) == records_in(@ended, category).size

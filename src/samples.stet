@@ -105,7 +105,7 @@ spec fn is_overflowed(snapshot: Snapshot, contents: Contents, category: Str) -> 
 }
 
 // Whether the category has had more than `keep` different records, and the lowest `keep` can't fill
-// the sample. Any others are only on disk until the next ranking, so they mustn't fill it either.
+// the sample. Higher ones are only on disk until the next ranking, so they mustn't fill it either.
 fn needs_discarded(snapshot: Snapshot, category: Str, size: SampleSize, excluded: Ids) -> Bool {
   // These two go by the manifest alone, so they hold whatever is in the files.
   claim if succeeds and excluded.is_empty() and size <= snapshot.manifest.keep { not result }

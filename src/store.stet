@@ -1,5 +1,5 @@
-// A store is a folder with a manifest and the runs that it lists. A change writes new runs, then
-// replaces the manifest, and only then removes the runs that the new manifest doesn't list.
+// A store is a folder with a manifest and the runs that it names. A change writes new runs, then
+// replaces the manifest, and only then removes the runs that the new manifest doesn't name.
 import file_trees
 import io
 import ./blocks { Damaged }
@@ -68,7 +68,7 @@ pub fn Store.open(path: Path) -> Store {
   manifest = locked.load_manifest()
   var opened = Store { manifest, locked }
 
-  // If the manifest is stale or another store's, the runs that it doesn't list may be the sample.
+  // If the manifest is stale or another store's, the runs that it doesn't name may be the sample.
   for open_run in opened.open_runs(opened.manifest.runs) { open_run.check_stamp() }
 
   // What a crash left half written goes first, since it may have filled the disk. The runs that the
