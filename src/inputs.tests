@@ -52,6 +52,17 @@ test "inputs can only share a source if the sources are dropped" {
   expect totals.progress_by_source().is_empty()
 }
 
+test "an input that has changed since the check can still be a mistake" {
+  save_input("a", sources: ["log"])
+  save_input("b")
+  settings = check("new", ["a", "b"], drops_sources: false)
+  var totals = Totals()
+  totals.add(settings, "a", open("a").manifest)
+
+  if each(false, true) { save_input("b", seed: 8) } else { save_input("b", sources: ["log"]) }
+  expect totals.add(settings, "b", open("b").manifest) fails Mistake { path: "b", .. }
+}
+
 test "an input is recognized by any path" {
   save_input("a")
   save_input("b")
