@@ -68,7 +68,7 @@ None.
 - They can't be in the store, have one name or lead to one file, and neither may replace the file that the
   other output was redirected to. Redirecting an output to a list, by `>` or `>>`, is a mistake too, though
   `>` has emptied the list by then. They may name another hard link to a list, since only that name is
-  replaced.
+  replaced. The limits in README.md have the clashes that aren't noticed.
 - An export syncs its sample, writes its counts, and replaces `--out` last. Each file is written whole or
   not at all, but a kill, a power cut or a failed rename can leave new counts beside the old sample, until
   the next export. A sample that goes to a pipe comes before its counts.
@@ -103,7 +103,7 @@ None.
   changes it. One that has neither isn't a store.
 - A damaged store as a combine's input is damage (4). As NEW it's a mistake (2), and is left alone.
 - A run that's missing, or comes from another store, counts as damage, and `add` and `compact` then change
-  nothing. `init` and `stats` read only the manifest, so they don't notice.
+  nothing. Like `stats`, `init` reads only the manifest, so it doesn't notice.
 - Two runs that the program's first version wrote, with one seed and number, can't be told apart.
   `compact` replaces such runs. That version's build says that a store is damaged once a later one has
   added a run.

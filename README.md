@@ -61,6 +61,17 @@ The inputs need one seed. They're only read, so an `add` can go on meanwhile. NE
 - After any failure, NEW is either complete or not a store, and then the same command can be run again.
   While it runs, it can need two and a half times the room of its sample.
 
+## Limits
+- **IDs must be unique across rigs.** Records with one category and ID are taken for copies, so two rigs
+  that each count from 1 can combine into a sample of one rig.
+- **`stats` can't check a backup,** since it reads none of the records. One damaged block stops `compact`
+  and `combine`, though other categories still export.
+- UTF-16 input to `add` is mostly accepted, into a category with NUL bytes. Convert it to UTF-8 first.
+- A list that's overwritten during an export can let listed IDs through.
+- An output inside another store can ruin that store. One named pipe, spelled two ways for `--out` and
+  `--counts`, can hang the export.
+- A store named as `lab/.` can be read but not written. Name it as `lab`.
+
 ## How it works
 1. A record below its category's threshold waits in memory, and is then sealed into a sorted *run*
    (src/engine.stet). A run has a small summary file, which lists its priorities (src/runs.stet).
