@@ -175,6 +175,10 @@ pub fn Pool.merge_into(edit self, edit draft: Draft, first: Size) {
     every name: Text {
       @share(contents, name).held == contents.stored(unmerged, name) + contents.live(run, name)
     }
+  } by {
+    // Without these steps, the proof needs a long search.
+    prove @share(contents, name).held == contents.stored(unmerged + [run], name)
+    prove contents.stored([run], name) == contents.live(run, name)
   }
 
   prove every contents: Contents {
