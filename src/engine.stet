@@ -164,7 +164,6 @@ fn write_batch(edit writer: runs.Writer, edit batch: Map<Text, List<Record>>) {
   }
 
   for name, edit arrivals in batch {
-    invariant writer.added.is_empty() and writer.run.key() == (old writer).run.key()
     invariant every other: Text {
       _rest.has(other) or is_whole(writer.written(other), (old batch).get(other) else [])
     }

@@ -190,6 +190,7 @@ pub fn Pool.merge_into(edit self, edit draft: Draft, first: Size) {
     }
   }
 
+  // The new run has all that a sample can need of the chosen ones.
   prove every contents: Contents {
     every name: Text {
       if contents.match_files() {

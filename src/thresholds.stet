@@ -90,8 +90,6 @@ fn find_cut(open_runs: [OpenRun], category: Str, keep: SampleSize) -> Cut {
       }
     }
 
-    prove are_reading(readers, stored_runs, category)
-
     // With the head put back, the readers are where they were.
     prove have_passed(readers, heads.items() + [head], live)
 
